@@ -1,0 +1,59 @@
+// Where in the chamber a trail can form just now, and whether it's fit to count with.
+import ./air { Layer, layer_count }
+import ./alcohol { capacity }
+import ./chamber { Chamber, condensing_point, trail_point }
+import ./controls { Controls }
+import ./space { beam_end, beam_start }
+
+// What a particle would meet in one layer. In `swept`, there's vapor enough but the field is too
+// strong for it.
+pub type LayerState = thin | swept | ready | fog
+
+// Only a sensitive chamber, whose whole beam is ready, shows every particle. A patchy one misses a
+// share that nobody knows.
+pub type Condition = sensitive | patchy | blank | foggy
+
+pub type Reading {
+  pub readonly saturations: [Int; layer_count],
+  pub readonly trail_point: Int,
+  pub readonly fog_point: Int,
+}
+  claim @trail_point >= condensing_point
+
+pub fn Reading.new(chamber: Chamber, controls: Controls) -> Reading {
+  // A layer is ready only if it holds at least four times the vapor that would saturate it.
+  claim every layer: Layer {
+    if result.state(layer) == :ready {
+      chamber.air.vapor[layer] >= 4 * capacity(chamber.air.temperatures[layer])
+    }
+  }
+
+  var saturations = [0; layer_count]
+  for layer in 0..layer_count { saturations[layer] = chamber.air.saturation(layer) }
+  Reading { saturations, trail_point: trail_point(controls.volts), fog_point: chamber.fog_point() }
+}
+
+pub fn Reading.state(self, layer: Layer) -> LayerState {
+  saturation = @saturations[layer]
+  if saturation >= @fog_point { return :fog }
+  if saturation >= @trail_point { return :ready }
+  if saturation >= condensing_point { :swept } else { :thin }
+}
+
+pub fn Reading.states(self) -> List<LayerState> {
+  List.filled_by(layer_count, layer => @state(layer))
+}
+
+pub fn Reading.condition(self) -> Condition {
+  claim (result == :sensitive) == every layer in beam_start..beam_end { @state(layer) == :ready }
+  claim (result == :foggy) == any layer in beam_start..beam_end { @state(layer) == :fog }
+  claim if result == :blank {
+    every layer: Layer { @state(layer) != :ready }
+  }
+
+  states = @states()
+  beam = states[beam_start..beam_end]
+  if beam.has(:fog) { return :foggy }
+  if beam.all(state => state == :ready) { return :sensitive }
+  if states.has(:ready) { :patchy } else { :blank }
+}
