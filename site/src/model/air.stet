@@ -36,6 +36,11 @@ pub fn Air.settled(plate: Temperature, lid: Temperature, vapor_at_felt: Size) ->
   air
 }
 
+// What evaporates from the felt in a second, once the air has settled.
+pub fn settled_flow(plate: Temperature, vapor_at_felt: Size) -> Int {
+  max(vapor_at_felt - capacity(plate), 0) / (3 * (layer_count + 1))
+}
+
 fn between(at_plate: Int, at_lid: Int, layer: Layer) -> Int {
   claim min(at_plate, at_lid) <= result <= max(at_plate, at_lid)
 
