@@ -1,0 +1,113 @@
+// One afternoon's practice: the chamber, the particles that pass through it, and the club's
+// records.
+import ./chamber { Chamber }
+import ./controls { Controls, Knob }
+import ./diagnosis { diagnose }
+import ./findings { Finding }
+import ./logbook { Logbook }
+import ./particles { AfternoonNumber, Particle, arrivals }
+import ./reading { Reading }
+import ./starts { Start, first_chamber, first_controls }
+import ./tally { Tally }
+
+// The club has the chamber from two o'clock until four.
+pub const length = 2 * 60 * 60
+
+pub type Afternoon {
+  pub readonly number: AfternoonNumber,
+  pub readonly start: Start,
+  pub readonly controls: Controls,
+  pub readonly chamber: Chamber,
+  pub readonly tally: Tally,
+  pub readonly logbook: Logbook,
+  // The particles that have passed, seen or not.
+  pub readonly arrived: Size,
+}
+  claim @tally.seconds <= length
+  // Nothing but the afternoon's number and the time decides how many particles have come.
+  claim @arrived == range_list(0, @tally.seconds).sum(second => arrivals(@number, second).size)
+  claim @tally.trails <= @arrived
+  // The logbook accounts for every second, and agrees with the tally.
+  claim @logbook.seconds() == @tally.seconds and @logbook.trails() == @tally.trails
+  claim @logbook.sensitive_seconds() == @tally.sensitive_seconds
+
+pub fn Afternoon.new(number: AfternoonNumber, start: Start) -> Afternoon {
+  Afternoon {
+    number,
+    start,
+    controls: first_controls(start),
+    chamber: first_chamber(start),
+    tally: Tally(),
+    logbook: Logbook(),
+    arrived: 0,
+  }
+}
+
+pub fn Afternoon.is_over(self) -> Bool { @tally.seconds == length }
+
+pub fn Afternoon.reading(self) -> Reading { Reading(@chamber, @controls) }
+
+pub fn Afternoon.finding(self) -> Finding { diagnose(@chamber, @controls, @reading().condition()) }
+
+pub fn Afternoon.turn(edit self, knob: Knob, to: Int) {
+  claim identical(self, Afternoon { ..old self, controls: @controls })
+
+  @controls.turn(knob, to)
+}
+
+pub fn Afternoon.add_ice(edit self) {
+  claim identical(self, Afternoon { ..old self, chamber: @chamber })
+
+  @chamber.add_ice()
+}
+
+// Returns the particles that passed during the second.
+pub fn Afternoon.run_a_second(edit self) -> List<Particle> {
+  require not @is_over()
+  claim result == arrivals(@number, old @tally.seconds)
+  claim @number == old @number and @tally.seconds == old @tally.seconds + 1
+  claim if @reading().condition() == :sensitive {
+    @tally.sensitive_seconds == old @tally.sensitive_seconds + 1
+      and @tally.trails == old @tally.trails + result.size
+  } else {
+    @tally.sensitive_seconds == old @tally.sensitive_seconds and @tally.trails == old @tally.trails
+  }
+
+  @chamber.run_a_second(@controls)
+  @record_second(@finding())
+}
+
+fn Afternoon.record_second(edit self, finding: Finding) -> List<Particle> {
+  require not @is_over()
+  claim result == arrivals(@number, old @tally.seconds)
+  claim identical(self, Afternoon {
+    ..old self,
+    tally: @tally,
+    logbook: @logbook,
+    arrived: @arrived,
+  })
+
+  claim @tally.seconds == old @tally.seconds + 1
+  claim @tally.sensitive_seconds
+    == old @tally.sensitive_seconds + if finding == :working { 1 } else { 0 }
+  claim @tally.trails == old @tally.trails + if finding == :working { result.size } else { 0 }
+
+  second = @tally.seconds
+  particles = arrivals(@number, second)
+  if finding == :working {
+    @tally.add_sensitive_second(particles.size)
+    @logbook.add_second(second, finding, particles.size)
+  } else {
+    @tally.add_insensitive_second()
+    @logbook.add_second(second, finding, 0)
+  }
+
+  @arrived += particles.size
+  particles
+}
+
+// However differently two afternoons of the same number have been run, they get the same particles.
+pub proof fn controls_never_change_arrivals(one: Afternoon, other: Afternoon) {
+  require one.number == other.number, one.tally.seconds == other.tally.seconds
+  claim one.arrived == other.arrived
+}

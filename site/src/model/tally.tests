@@ -1,0 +1,16 @@
+test "there's no estimate until there has been a sensitive second" {
+  var tally = Tally()
+  expect tally.estimate() is none and tally.sensitive_percent() == 0
+  tally.add_insensitive_second()
+  expect tally.estimate() is none
+  tally.add_sensitive_second(0)
+  expect tally.estimate()
+    == Estimate { rate: 0, low: 0, high: 2400, uncorrected_rate: 0, corrected_count: 0 }
+}
+
+test "99 trails in three sensitive minutes out of seven" {
+  tally = Tally { seconds: 420, sensitive_seconds: 180, trails: 99 }
+  expect tally.estimate()
+    == Estimate { rate: 330, low: 270, high: 403, uncorrected_rate: 141, corrected_count: 231 }
+  expect tally.sensitive_percent() == 42
+}
