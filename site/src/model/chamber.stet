@@ -15,7 +15,7 @@ pub const gentle_volts = 200
 
 // Stray ions and spray are both measured by how far they lower the fog point.
 pub type Haze = Int where 0 <= it <= clean_fog_point - condensing_point
-const thickest_haze: Haze = clean_fog_point - condensing_point
+pub const thickest_haze: Haze = clean_fog_point - condensing_point
 
 pub type Chamber {
   pub readonly air: Air,

@@ -1,0 +1,36 @@
+// What the chamber is doing, why, and what to do about it.
+import ../model/findings { Remedy }
+import ../model/reading { Condition }
+import ../session
+
+table headline(condition: Condition) -> Str {
+  :sensitive => "Sensitive"
+  :patchy    => "Patchy"
+  :blank     => "Blank"
+  :foggy     => "Foggy"
+}
+
+fn advice(remedy: Remedy) -> Text? {
+  match remedy {
+    :nothing => none
+    :wait => "Give it a moment."
+    :turn_up(knob) => "Turn the {knob.label.lower_ascii()} up."
+    :turn_down(knob) => "Turn the {knob.label.lower_ascii()} down."
+    :add_ice => "Add ice."
+  }
+}
+
+pub view DiagnosisPanel() {
+  <section class="diagnosis look-{session.finding.look.name}" role="status" aria-label="Diagnosis">
+    <div class="verdict">
+      <span class="condition">{headline(session.condition)}</span>
+      <h2>{session.finding.title}</h2>
+    </div>
+    <p>
+      {session.finding.explanation()}
+      if not session.is_over and advice(session.finding.remedy) is some(remedy) {
+        " "<strong>{remedy}</strong>
+      }
+    </p>
+  </section>
+}
