@@ -6,7 +6,6 @@
 :root {
   color-scheme: dark;
   --font-size: 15px;
-  --font-figures: ui-monospace, "SF Mono", Menlo, Consolas, "Liberation Mono", monospace;
   --font-title: "Iowan Old Style", "Palatino Linotype", Georgia, "Liberation Serif", serif;
 
   --room: #070b11;
@@ -23,7 +22,7 @@
   --field: #e6dc7a;
 }
 
-body { background: var(--room); }
+:root, body, .console { background: var(--room); }
 
 .look-sensitive { --look: var(--sensitive); }
 .look-faded { --look: var(--faded); }

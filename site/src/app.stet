@@ -1,4 +1,5 @@
 // A console over a simulated cloud chamber.
+import ./views/chamber_view { ChamberView }
 import ./views/controls_panel { ControlsPanel }
 import ./views/diagnosis_panel { DiagnosisPanel }
 import ./views/rate_panel { RatePanel }
@@ -15,6 +16,7 @@ view Page() {
     </header>
     <main>
       <div class="stage">
+        <ChamberView/>
         <DiagnosisPanel/>
       </div>
       <ControlsPanel/>

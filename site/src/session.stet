@@ -1,21 +1,29 @@
 // The afternoon that's on the page, and the clock that runs it.
 import browser
 import router
-import ./model/afternoon { Afternoon }
+import ./model/sightings { Sighting, grow_older }
+import ./model/afternoon { Afternoon, length }
 import ./model/controls { Knob }
 import ./model/particles { AfternoonNumber }
 
-pub table Speed | factor: Int {
-  real_time     | 1
-  brisk         | 10
-  fast          | 60
+// A trail stays on the screen for `trail_seconds` of real time, since at speed it would be gone
+// before anyone saw it.
+pub table Speed | factor: Int | trail_seconds: F64 {
+  real_time     | 1           | 3.5
+  brisk         | 10          | 1.8
+  fast          | 60          | 0.45
 }
 
 pub const skip_minutes = 5
 
 pub var afternoon = Afternoon(number_in_address() else any_number(), :running)
 pub var speed = Speed.brisk
-pub var is_paused = window.match_media("(prefers-reduced-motion: reduce)").matches
+pub var is_motion_reduced = window.match_media("(prefers-reduced-motion: reduce)").matches
+pub var is_paused = @is_motion_reduced
+pub var sightings = List<Sighting>()
+
+// The real time for which the clock has run, by which the mist moves.
+pub var seconds_watched = 0.0
 
 pub live reading = @afternoon.reading()
 pub live condition = @reading.condition()
@@ -37,13 +45,23 @@ pub fn run_at(chosen: Speed) {
   @is_paused = false
 }
 
+// Only the particles of the last few seconds are left to see.
 pub fn skip_ahead() {
-  for _ in 0..skip_minutes * 60 { run_a_second() }
+  seconds = min(skip_minutes * 60, length - @afternoon.tally.seconds)
+  @sightings.clear()
+  for seconds_to_go in reverse 0..seconds {
+    for particle in @afternoon.run_a_second() {
+      progress = F64(seconds_to_go + 1) / 20.0
+      if progress < 1.0 { @sightings.push(Sighting(particle, @reading, progress)) }
+    }
+  }
 }
 
 fn run_a_second() {
-  if @is_over { return }
-  _ = @afternoon.run_a_second()
+  for particle in @afternoon.run_a_second() {
+    real_delay = F64(particle.delay) / 1000.0 / F64(@speed.factor)
+    @sightings.push(Sighting(particle, @reading, -real_delay / @speed.trail_seconds))
+  }
 }
 
 task keep_time {
@@ -57,8 +75,10 @@ task keep_time {
     // A hidden tab gets no frames, and its afternoon waits for it.
     real_seconds = min(now - last_frame, 250.0) / 1000.0
     last_frame = now
+    @seconds_watched += real_seconds
+    grow_older(edit @sightings, real_seconds / @speed.trail_seconds)
     seconds_owed += real_seconds * F64(@speed.factor)
-    while seconds_owed >= 1.0 {
+    while seconds_owed >= 1.0 and not @is_over {
       seconds_owed -= 1.0
       run_a_second()
     }

@@ -13,7 +13,7 @@
 
 .heading { position: relative; display: flex; align-items: baseline; justify-content: space-between; }
 .heading label { font-weight: 600; white-space: nowrap; }
-.setting { font-family: var(--font-figures); color: var(--tint); white-space: nowrap; }
+.setting { font-weight: 600; font-variant-numeric: tabular-nums; color: var(--tint); white-space: nowrap; }
 
 /* The advice sits on the knob's border, so that no slider moves while it's being dragged. */
 .advice {
@@ -28,7 +28,7 @@
   line-height: 1rem;
 }
 
-input { width: 100%; margin: 0; accent-color: var(--tint); }
+input { width: 100%; margin: 0; --primary: var(--tint); --primary-text: var(--tint); accent-color: var(--tint); }
 
 .actual, .gauge, .ice small { margin: 0; font-size: 0.8rem; color: var(--muted-foreground); }
 .gauge { display: grid; grid-template-columns: 4rem 1fr 4rem; align-items: center; gap: 0.4rem; }

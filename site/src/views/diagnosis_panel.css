@@ -1,14 +1,14 @@
 /* There's room for two lines of explanation, so that the picture keeps its size as they change. */
 .diagnosis {
-  min-height: 6.2rem;
-  padding: 0.8rem 1rem;
+  min-height: 5.9rem;
+  padding: 0.65rem 1rem;
   border-top: 1px solid color-mix(in srgb, var(--look) 50%, transparent);
   background: color-mix(in srgb, var(--look) 9%, var(--panel));
 }
 
 .verdict { display: flex; flex-wrap: wrap; align-items: center; gap: 0.2rem 0.7rem; }
 h2 { margin: 0; font-size: 1.1rem; }
-p { margin: 0.35rem 0 0; color: var(--muted-foreground); }
+p { margin: 0.3rem 0 0; font-size: 0.93rem; color: var(--muted-foreground); }
 strong { color: var(--look); }
 
 .condition {

@@ -1,6 +1,6 @@
 p { margin: 0; }
 .figure { line-height: 2.5rem; height: 2.5rem; color: var(--muted-foreground); }
-.figure b { font: 500 2.1rem/1 var(--font-figures); color: var(--sensitive); }
+.figure b { font-size: 2.1rem; line-height: 1; font-weight: 600; font-variant-numeric: tabular-nums; color: var(--sensitive); }
 .missing { font-size: 1.25rem; color: var(--foreground); }
 .range { font-size: 0.8rem; color: var(--muted-foreground); }
 

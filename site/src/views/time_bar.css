@@ -2,7 +2,9 @@
 
 .clock {
   margin: 0 0.4rem 0 0;
-  font: 500 1.5rem/1 var(--font-figures);
+  font-size: 1.5rem;
+  line-height: 1;
+  font-variant-numeric: tabular-nums;
 }
 
-.clock small { font: 0.8rem var(--font-sans); color: var(--muted-foreground); }
+.clock small { font-size: 0.8rem; color: var(--muted-foreground); }

@@ -1,0 +1,112 @@
+// Paints what's in the air: trails, mist, fog and drips.
+import browser
+import math { tau }
+import random
+import ./apparatus { Pen, trace_shape }
+import ./camera { Camera, corners }
+import ../model/air { layer_count }
+import ../model/particles { Kind }
+import ../model/reading { Reading }
+import ../model/sightings { Sighting }
+import ../model/space { Point, depth, height, layer_height, width }
+import ../model/trails { Trail, can_hold_droplet }
+
+// Specks of mist start from these places, and keep falling through the chamber.
+const specks = scattered(2_400)
+
+fn scattered(count: Size) -> List<Point> {
+  var rng = random.new(1)
+  List.filled_by(count, _ => Point {
+    across: rng.below(width),
+    back: rng.below(depth),
+    up: rng.below(height),
+  })
+}
+
+// `speed` is in the chamber's units a second.
+fn fallen(speck: Point, seconds: F64, speed: F64) -> Point {
+  pace = speed * (0.6 + F64(speck.across % 9) / 10.0)
+  distance = (seconds * pace).to_int_clamped()
+  Point {
+    ..speck,
+    across: (speck.across + distance / 2) % width,
+    up: (speck.up - distance).floor_mod(height),
+  }
+}
+
+// A working chamber always has a thin drizzle in the layers that can hold droplets.
+pub fn paint_mist(pen: Pen, camera: Camera, reading: Reading, seconds: F64) {
+  pen.fill_style = "rgb(190 220 245 / 0.3)"
+  for speck in specks {
+    point = fallen(speck, seconds, 45.0)
+    if not can_hold_droplet(reading, point) { continue }
+    pixel = camera.see(point)
+    pen.fill_rect(pixel.x, pixel.y, 1, 1)
+  }
+}
+
+// Fog is a veil for each foggy layer, and puffs that roll through it.
+pub fn paint_fog(pen: Pen, camera: Camera, reading: Reading, seconds: F64) {
+  for layer in 0..layer_count {
+    if reading.state(layer) != :fog { continue }
+    pen.fill_style = "rgb(200 198 228 / 0.035)"
+    trace_shape(pen, camera, corners(layer * layer_height + layer_height / 2))
+    pen.fill()
+  }
+
+  radius = 190.0 * camera.scale
+  for speck in specks[..420] {
+    point = fallen(speck, seconds, 30.0)
+    layer = point.layer() else continue
+    if reading.state(layer) != :fog { continue }
+    pixel = camera.see(point)
+    puff = pen.create_radial_gradient(pixel.x, pixel.y, 0, pixel.x, pixel.y, radius)
+    puff.add_color_stop(0, "rgb(215 212 240 / 0.1)")
+    puff.add_color_stop(1, "rgb(215 212 240 / 0)")
+    pen.fill_style = puff
+    pen.fill_rect(pixel.x - radius, pixel.y - radius, radius * 2.0, radius * 2.0)
+  }
+}
+
+pub fn paint_drips(pen: Pen, camera: Camera, seconds: F64) {
+  pen.fill_style = "rgb(127 220 164 / 0.7)"
+  for speck in specks[..14] {
+    pixel = camera.see(Point { ..speck, up: fallen(speck, seconds, 1_100.0).up })
+    pen.fill_rect(pixel.x, pixel.y - 7.0, 1.5, 7)
+  }
+}
+
+table brightness(kind: Kind) -> F64 {
+  :alpha    => 1.0
+  :electron => 0.85
+  :muon     => 0.8
+}
+
+// A trail flashes up and then slowly fades. Each droplet is a bright core in a faint halo.
+pub fn paint_trail(pen: Pen, camera: Camera, reading: Reading, trail: Trail, sighting: Sighting) {
+  progress = sighting.progress
+  strength = brightness(trail.kind) * min(progress * 25.0, 1.0) * (1.0 - progress * progress)
+  pixels = trail.droplets_at(sighting.age(), reading).map(droplet => camera.see(droplet))
+  core = max(camera.scale * 7.0, 1.1)
+  halo = core * (2.6 + 2.0 * progress)
+
+  pen.fill_style = "rgb(130 200 255 / {strength * 0.07})"
+  for pixel in pixels {
+    pen.fill_rect(pixel.x - halo / 2.0, pixel.y - halo / 2.0, halo, halo)
+  }
+
+  pen.fill_style = "rgb(235 246 255 / {strength * (0.9 - 0.5 * progress)})"
+  for pixel in pixels {
+    pen.fill_rect(pixel.x - core / 2.0, pixel.y - core / 2.0, core, core)
+  }
+}
+
+// A particle that left no trail gets a ring, which can't be mistaken for one.
+pub fn paint_unseen(pen: Pen, camera: Camera, sighting: Sighting) {
+  pixel = camera.see(sighting.crossing)
+  pen.stroke_style = "rgb(242 182 85 / {1.0 - sighting.progress})"
+  pen.line_width = 1.5
+  pen.begin_path()
+  pen.arc(pixel.x, pixel.y, 4.0 + 8.0 * sighting.progress, 0, tau)
+  pen.stroke()
+}
