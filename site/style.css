@@ -63,4 +63,4 @@
 
 .controls { grid-area: controls; }
 .stage { grid-area: stage; display: grid; grid-template-rows: 1fr auto; overflow: hidden; }
-.instruments { grid-area: instruments; display: grid; gap: 0.75rem; }
+.instruments { grid-area: instruments; display: grid; grid-template-rows: 1fr auto; gap: 0.75rem; }

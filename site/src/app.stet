@@ -1,7 +1,9 @@
 // A console over a simulated cloud chamber.
+import widgets/tooltips { Tooltips }
 import ./views/chamber_view { ChamberView }
 import ./views/controls_panel { ControlsPanel }
 import ./views/diagnosis_panel { DiagnosisPanel }
+import ./views/layers_panel { LayersPanel }
 import ./views/rate_panel { RatePanel }
 import ./views/time_bar { TimeBar }
 
@@ -21,8 +23,10 @@ view Page() {
       </div>
       <ControlsPanel/>
       <div class="instruments">
+        <LayersPanel/>
         <RatePanel/>
       </div>
     </main>
+    <Tooltips/>
   </div>
 }

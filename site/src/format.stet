@@ -1,5 +1,6 @@
 // How the model's whole numbers are written on the page.
 import ./model/alcohol { degree, milliliter }
+import ./model/space { centimeter, layer_height }
 
 // The time of day, this many seconds after two o'clock.
 pub fn clock(second: Int) -> Text { "{short_clock(second)}:{(second % 60).zero_pad(2)}" }
@@ -23,6 +24,9 @@ pub fn tenths(number: Int) -> Text {
 pub fn celsius(temperature: Int) -> Text { "{tenths(in_tenths(temperature, degree))} °C" }
 
 pub fn milliliters(alcohol: Int) -> Text { "{tenths(in_tenths(alcohol, milliliter))} mL" }
+
+// The height of the bottom of a layer, in centimeters.
+pub fn height(layer: Int) -> Text { tenths(layer * layer_height * 10 / centimeter) }
 
 // A saturation is rounded down, so that a layer just short of 4× never reads "4.0×".
 pub fn times(saturation: Int) -> Text { "{tenths(saturation / 10)}×" }

@@ -57,3 +57,21 @@ pub fn Reading.condition(self) -> Condition {
   if beam.all(state => state == :ready) { return :sensitive }
   if states.has(:ready) { :patchy } else { :blank }
 }
+
+// The layers from `bottom` up to, but not including, `top`.
+pub data Band { bottom: Int, top: Int }
+
+// Each unbroken run of layers that are in this state, from the plate up.
+pub fn Reading.bands(self, state: LayerState) -> List<Band> {
+  var bands = List<Band>()
+  for layer in 0..layer_count {
+    if @state(layer) != state { continue }
+    if bands.last()?.top == layer {
+      bands[bands.size - 1].top += 1
+    } else {
+      bands.push(Band { bottom: layer, top: layer + 1 })
+    }
+  }
+
+  bands
+}

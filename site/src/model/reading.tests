@@ -34,3 +34,11 @@ test "one thin layer in the beam leaves the chamber patchy, and one outside it d
   condition = Reading { saturations, trail_point: 400, fog_point: 700 }.condition()
   expect condition == if thin_layer is 2..=5 { :patchy } else { :sensitive }
 }
+
+test "fog in the middle splits the ready layers into two bands" {
+  var saturations = [0; layer_count]
+  for layer, saturation in [0, 500, 800, 800, 500, 500] { saturations[layer] = saturation }
+  reading = Reading { saturations, trail_point: 400, fog_point: 700 }
+  expect reading.bands(:ready) == [Band { bottom: 1, top: 2 }, Band { bottom: 4, top: 6 }]
+  expect reading.bands(:fog) == [Band { bottom: 2, top: 4 }] and reading.bands(:swept) == []
+}

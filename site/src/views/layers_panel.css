@@ -1,0 +1,24 @@
+.layers { display: grid; grid-template-rows: auto auto 1fr; }
+.summary { margin: 0 0 0.3rem; font-size: 0.85rem; }
+svg { width: 100%; max-height: 20rem; align-self: center; overflow: visible; }
+
+text { font-size: 10px; fill: var(--muted-foreground); }
+.height, .beam-label { text-anchor: end; }
+.times { text-anchor: middle; }
+.beam { fill: rgb(255 244 214 / 0.08); }
+.beam-label { fill: rgb(255 244 214 / 0.75); }
+
+.row { fill: transparent; }
+.layer:hover .row { fill: rgb(255 255 255 / 0.08); }
+.vapor-thin { fill: #3a4b60; }
+.vapor-swept { fill: var(--field); }
+.vapor-ready { fill: var(--sensitive); }
+.vapor-fog { fill: var(--foggy); }
+
+.window { fill: var(--sensitive); opacity: 0.06; }
+.window, .limit { pointer-events: none; }
+.trails { color: var(--sensitive); }
+.fog { color: var(--foggy); }
+.limit line { stroke: currentColor; stroke-dasharray: 3 3; }
+.limit text { fill: currentColor; translate: 2px; }
+.first text { text-anchor: end; translate: -2px; }

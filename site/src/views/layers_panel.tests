@@ -1,0 +1,38 @@
+import test_tabs { BrowserTab, css }
+import ../page_helpers { open_paused, skip, text_of }
+
+with test_tabs
+
+// Layer 4 is the fifth group that holds a bar.
+const fifth_layer = ".layer:nth-of-type(5)"
+
+fn open_settled() -> BrowserTab {
+  tab = open_paused()
+  tab.type("Alcohol supply", "5")
+  skip(tab, 30)
+  tab
+}
+
+// By hand, layer 4 lies 5/21 of the way from the plate to the lid. That's −15.7 °C, where the air
+// holds 3.51 times what it does at the plate. The vapor there is 21.7 times that, which is 6.18×.
+test "a layer's bar and its tip show its settled temperature and vapor" {
+  tab = open_settled()
+  expect tab.attribute(css(fifth_layer), "data-tip")
+    == "2.0–2.5 cm: −15.7 °C, 6.1×, ready for trails"
+  width = tab.attribute(css("{fifth_layer} .vapor"), "width")?.to_float() else panic("no width")
+  expect width.is_near(6.18 * 20.0, 0.5)
+  expect tab.attribute(css("{fifth_layer} .vapor"), "y") == "169"
+  expect text_of(tab, ".layers .summary") == "Trails can form at 0.5–4.5 cm."
+  expect tab.count(css(".vapor-ready")) == 8
+}
+
+test "the voltage moves the limits, and the bars between them change state" {
+  tab = open_settled()
+  expect text_of(tab, ".limit text") == "trails 4.0× | fog 7.7×"
+  tab.type("Clearing voltage", "600")
+  expect text_of(tab, ".limit text") == "trails 8.0× | fog 7.7×"
+  expect tab.attribute(css(".limit.trails"), "transform") == "translate(204 0)"
+  expect tab.attribute(css(".limit.fog"), "transform") == "translate(199.8 0)"
+  expect text_of(tab, ".layers .summary") == "No layer can hold a trail."
+  expect tab.count(css(".vapor-swept")) == 8 and tab.count(css(".window")) == 0
+}
