@@ -45,14 +45,16 @@
 .console main {
   display: grid;
   grid-template-columns: 17rem minmax(0, 1fr) 19rem;
-  grid-template-areas: "controls stage instruments";
+  grid-template-areas:
+    "controls stage instruments"
+    "timeline timeline timeline";
   gap: 0.75rem;
 }
 
 .panel, .stage { border: 1px solid var(--line); border-radius: 0.75rem; background: var(--panel); }
 .panel { min-width: 0; padding: 0.75rem 1rem; }
 
-.panel > h2 {
+.panel h2 {
   margin: 0 0 0.2rem;
   font-size: 0.72rem;
   font-weight: 600;
@@ -64,3 +66,4 @@
 .controls { grid-area: controls; }
 .stage { grid-area: stage; display: grid; grid-template-rows: 1fr auto; overflow: hidden; }
 .instruments { grid-area: instruments; display: grid; grid-template-rows: 1fr auto; gap: 0.75rem; }
+.timeline { grid-area: timeline; }

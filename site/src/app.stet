@@ -6,6 +6,7 @@ import ./views/diagnosis_panel { DiagnosisPanel }
 import ./views/layers_panel { LayersPanel }
 import ./views/rate_panel { RatePanel }
 import ./views/time_bar { TimeBar }
+import ./views/timeline { Timeline }
 
 view Page() {
   <div class="console dark">
@@ -26,6 +27,7 @@ view Page() {
         <LayersPanel/>
         <RatePanel/>
       </div>
+      <Timeline/>
     </main>
     <Tooltips/>
   </div>

@@ -6,12 +6,17 @@ import ./diagnosis { diagnose }
 import ./findings { Finding }
 import ./logbook { Logbook }
 import ./particles { AfternoonNumber, Particle, arrivals }
-import ./reading { Reading }
+import ./reading { Band, Reading }
 import ./starts { Start, first_chamber, first_controls }
-import ./tally { Tally }
+import ./tally { Estimate, Tally }
 
 // The club has the chamber from two o'clock until four.
 pub const length = 2 * 60 * 60
+
+// The chamber and the estimate are noted down at the end of every this many seconds.
+pub const sample_seconds = 30
+
+pub data Sample { second: Int, ready: List<Band>, fog: List<Band>, estimate: Estimate? }
 
 pub type Afternoon {
   pub readonly number: AfternoonNumber,
@@ -20,6 +25,7 @@ pub type Afternoon {
   pub readonly chamber: Chamber,
   pub readonly tally: Tally,
   pub readonly logbook: Logbook,
+  pub readonly samples: List<Sample>,
   // The particles that have passed, seen or not.
   pub readonly arrived: Size,
 }
@@ -39,6 +45,7 @@ pub fn Afternoon.new(number: AfternoonNumber, start: Start) -> Afternoon {
     chamber: first_chamber(start),
     tally: Tally(),
     logbook: Logbook(),
+    samples: [],
     arrived: 0,
   }
 }
@@ -74,7 +81,19 @@ pub fn Afternoon.run_a_second(edit self) -> List<Particle> {
   }
 
   @chamber.run_a_second(@controls)
-  @record_second(@finding())
+  particles = @record_second(@finding())
+  if @tally.seconds % sample_seconds == 0 { @samples.push(@sample()) }
+  particles
+}
+
+fn Afternoon.sample(self) -> Sample {
+  reading = @reading()
+  Sample {
+    second: @tally.seconds,
+    ready: reading.bands(:ready),
+    fog: reading.bands(:fog),
+    estimate: @tally.estimate(),
+  }
 }
 
 fn Afternoon.record_second(edit self, finding: Finding) -> List<Particle> {
