@@ -24,6 +24,9 @@
 
 :root, body, .console { background: var(--room); }
 
+/* The look's tables and dialogs take their backgrounds from these. */
+:root, .console { --background: var(--panel); --card: var(--panel); --popover: #141d29; --border: var(--line); }
+
 .look-sensitive { --look: var(--sensitive); }
 .look-faded { --look: var(--faded); }
 .look-foggy { --look: var(--foggy); }
@@ -47,7 +50,8 @@
   grid-template-columns: 17rem minmax(0, 1fr) 19rem;
   grid-template-areas:
     "controls stage instruments"
-    "timeline timeline timeline";
+    "timeline timeline timeline"
+    "papers papers papers";
   gap: 0.75rem;
 }
 
@@ -67,3 +71,7 @@
 .stage { grid-area: stage; display: grid; grid-template-rows: 1fr auto; overflow: hidden; }
 .instruments { grid-area: instruments; display: grid; grid-template-rows: 1fr auto; gap: 0.75rem; }
 .timeline { grid-area: timeline; }
+.papers { grid-area: papers; display: grid; grid-template-columns: minmax(0, 1fr) 27rem; gap: 0.75rem; }
+.records { display: grid; gap: 0.75rem; }
+
+.records td { font-size: 0.9rem; }

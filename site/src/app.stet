@@ -3,6 +3,8 @@ import widgets/tooltips { Tooltips }
 import ./views/chamber_view { ChamberView }
 import ./views/controls_panel { ControlsPanel }
 import ./views/diagnosis_panel { DiagnosisPanel }
+import ./views/guide { Guide }
+import ./views/logbook_panel { LogbookPanel }
 import ./views/layers_panel { LayersPanel }
 import ./views/rate_panel { RatePanel }
 import ./views/time_bar { TimeBar }
@@ -28,6 +30,10 @@ view Page() {
         <RatePanel/>
       </div>
       <Timeline/>
+      <div class="papers">
+        <div class="records"><LogbookPanel/></div>
+        <Guide/>
+      </div>
     </main>
     <Tooltips/>
   </div>

@@ -1,6 +1,13 @@
 .controls { display: grid; align-content: space-between; padding: 0.35rem; }
 
-.knob { display: grid; gap: 0.3rem; padding: 0.65rem 0.75rem; border-radius: 0.5rem; }
+.knob {
+  --track: color-mix(in srgb, var(--tint) 35%, var(--panel));
+  display: grid;
+  gap: 0.3rem;
+  padding: 0.65rem 0.75rem;
+  border-radius: 0.5rem;
+}
+
 .knob-lid { --tint: var(--warm); }
 .knob-plate { --tint: var(--cold); }
 .knob-supply { --tint: var(--alcohol); }
@@ -28,7 +35,27 @@
   line-height: 1rem;
 }
 
-input { width: 100%; margin: 0; --primary: var(--tint); --primary-text: var(--tint); accent-color: var(--tint); }
+input { width: 100%; height: 1.6rem; margin: 0; appearance: none; background: none; cursor: pointer; }
+input:disabled { cursor: default; }
+
+/* A browser drops a whole rule if it doesn't know one of its selectors, so each gets its own. */
+input::-webkit-slider-runnable-track { height: 6px; border-radius: 3px; background: var(--track); }
+input::-moz-range-track { height: 6px; border-radius: 3px; background: var(--track); }
+input::-moz-range-progress { background: none; }
+
+input::-webkit-slider-thumb {
+  appearance: none;
+  width: 20px;
+  height: 20px;
+  margin-top: -7px;
+  border: 3px solid var(--panel);
+  border-image: none;
+  border-radius: 50%;
+  background: var(--tint);
+  box-shadow: 0 0 0 1px var(--tint);
+}
+
+input::-moz-range-thumb { border: 3px solid var(--panel); border-radius: 50%; background: var(--tint); }
 
 .actual, .gauge, .ice small { margin: 0; font-size: 0.8rem; color: var(--muted-foreground); }
 .gauge { display: grid; grid-template-columns: 4rem 1fr 4rem; align-items: center; gap: 0.4rem; }

@@ -1,0 +1,1 @@
+.spell { color: var(--look); font-weight: 600; }
