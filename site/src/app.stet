@@ -7,6 +7,9 @@ import ./views/guide { Guide }
 import ./views/logbook_panel { LogbookPanel }
 import ./views/layers_panel { LayersPanel }
 import ./views/rate_panel { RatePanel }
+import ./session
+import ./views/report { Report }
+import ./views/setup { Setup }
 import ./views/time_bar { TimeBar }
 import ./views/timeline { Timeline }
 
@@ -15,7 +18,9 @@ view Page() {
     <header>
       <hgroup>
         <h1>"Coaxing the Cloud Chamber"</h1>
-        <p>"Keep the trails coming until four o’clock, and measure how often particles pass."</p>
+        <p>
+          "Afternoon {session.afternoon.number}. Keep the trails coming until four, and measure how often particles pass."
+        </p>
       </hgroup>
       <TimeBar/>
     </header>
@@ -35,6 +40,11 @@ view Page() {
         <Guide/>
       </div>
     </main>
+    match session.sheet {
+      some(:setup) => <Setup/>
+      some(:report) => <Report/>
+      none => {}
+    }
     <Tooltips/>
   </div>
 }

@@ -1,10 +1,11 @@
 // The afternoon that's on the page, and the clock that runs it.
 import browser
 import router
+import ./model/starts { Start }
 import ./model/sightings { Sighting, grow_older }
 import ./model/afternoon { Afternoon, length }
 import ./model/controls { Knob }
-import ./model/particles { AfternoonNumber }
+import ./model/particles { AfternoonNumber, Particle }
 
 // A trail stays on the screen for `trail_seconds` of real time, since at speed it would be gone
 // before anyone saw it.
@@ -16,7 +17,11 @@ pub table Speed | factor: Int | trail_seconds: F64 {
 
 pub const skip_minutes = 5
 
+// The clock waits while either of these dialogs is open.
+pub type Sheet = setup | report
+
 pub var afternoon = Afternoon(number_in_address() else any_number(), :running)
+pub var sheet: Sheet? = none
 pub var speed = Speed.brisk
 pub var is_motion_reduced = window.match_media("(prefers-reduced-motion: reduce)").matches
 pub var is_paused = @is_motion_reduced
@@ -36,6 +41,17 @@ fn number_in_address() -> AfternoonNumber? {
 
 pub fn any_number() -> AfternoonNumber { 1 + Random.below(9_999) }
 
+pub fn begin(number: AfternoonNumber, start: Start) {
+  @afternoon = Afternoon(number, start)
+  @sightings.clear()
+  @sheet = none
+  @is_paused = @is_motion_reduced
+  router.replace("?afternoon={number}")
+}
+
+pub fn open(chosen: Sheet) { @sheet = chosen }
+pub fn close_sheet() { @sheet = none }
+
 pub fn turn(knob: Knob, to: Int) { @afternoon.turn(knob, to) }
 pub fn add_ice() { @afternoon.add_ice() }
 pub fn toggle_pause() { @is_paused = not @is_paused }
@@ -50,22 +66,28 @@ pub fn skip_ahead() {
   seconds = min(skip_minutes * 60, length - @afternoon.tally.seconds)
   @sightings.clear()
   for seconds_to_go in reverse 0..seconds {
-    for particle in @afternoon.run_a_second() {
+    for particle in run_a_second() {
       progress = F64(seconds_to_go + 1) / 20.0
       if progress < 1.0 { @sightings.push(Sighting(particle, @reading, progress)) }
     }
   }
 }
 
-fn run_a_second() {
-  for particle in @afternoon.run_a_second() {
+fn watch_a_second() {
+  for particle in run_a_second() {
     real_delay = F64(particle.delay) / 1000.0 / F64(@speed.factor)
     @sightings.push(Sighting(particle, @reading, -real_delay / @speed.trail_seconds))
   }
 }
 
+fn run_a_second() -> List<Particle> {
+  particles = @afternoon.run_a_second()
+  if @afternoon.is_over() { @sheet = :report }
+  particles
+}
+
 task keep_time {
-  run while not @is_paused and not @is_over
+  run while not @is_paused and not @is_over and @sheet is none
 
   var last_frame = await Window.next_frame()
   var seconds_owed = 0.0
@@ -80,7 +102,7 @@ task keep_time {
     seconds_owed += real_seconds * F64(@speed.factor)
     while seconds_owed >= 1.0 and not @is_over {
       seconds_owed -= 1.0
-      run_a_second()
+      watch_a_second()
     }
   }
 }

@@ -18,10 +18,13 @@ pub fn bands_path(samples: [Sample], bands_of: fn(Sample) -> List<Band>) -> Text
 
 // A sample from before any sensitive time has no estimate, and so gets no point.
 pub fn rate_points(samples: [Sample], rate_of: fn(Estimate) -> Int) -> List<Text> {
-  samples.filter_map(sample => sample.estimate.map(estimate => "{sample.second},{-rate_of(estimate)}"))
+  samples.filter_map(
+    sample => sample.estimate.map(estimate => "{sample.second},{-rate_of(estimate)}")
+  )
 }
 
 // The outline of the likely range, out along its top and back along its bottom.
 pub fn range_points(samples: [Sample]) -> List<Text> {
-  rate_points(samples, estimate => estimate.high) + rate_points(samples, estimate => estimate.low).reversed()
+  rate_points(samples, estimate => estimate.high)
+    + rate_points(samples, estimate => estimate.low).reversed()
 }

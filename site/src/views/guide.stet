@@ -10,7 +10,13 @@ pub view Guide() {
     </p>
     <ul>
       <Specimen name="Alphas" path="M14 19 46 9" thickness={5.0}>" are short and thick."</Specimen>
-      <Specimen name="Electrons" path="M4 22C14 2 20 26 30 14S44 22 46 12 52 4 57 7" thickness={1.3}>" are thin, and wander."</Specimen>
+      <Specimen
+        name="Electrons"
+        path="M4 22C14 2 20 26 30 14S44 22 46 12 52 4 57 7"
+        thickness={1.3}
+      >
+        " are thin, and wander."
+      </Specimen>
       <Specimen name="Muons" path="M2 24 58 4" thickness={1.3}>" are long and straight."</Specimen>
     </ul>
     <p>

@@ -28,8 +28,11 @@ pub view TimeBar() {
         </button>
       }
     </div>
-    <button class="ghost" disabled={session.is_over} on.click={session.skip_ahead()}>
-      "Skip {skip_minutes} min"
-    </button>
+    if session.is_over {
+      <button class="primary" on.click={session.open(:report)}>"Report"</button>
+    } else {
+      <button on.click={session.skip_ahead()}>"Skip {skip_minutes} min"</button>
+    }
+    <button on.click={session.open(:setup)}>"New afternoon"</button>
   </div>
 }

@@ -1,0 +1,78 @@
+// How the afternoon went, with the true rate revealed.
+import widgets/dialog
+import ../format
+import ../model/afternoon { length }
+import ../model/particles { true_rate }
+import ../model/tally { Estimate }
+import ../session
+
+fn verdict(estimate: Estimate?, truth: Int) -> Text {
+  found = estimate else return "The chamber was never sensitive, so there was nothing to measure."
+  range = "{format.tenths(found.low)} to {format.tenths(found.high)}"
+  if found.low <= truth <= found.high {
+    "The true rate is inside your likely range of {range}."
+  } else {
+    "The true rate is outside your likely range of {range}. Chance does that about one time in 20."
+  }
+}
+
+pub view Report() {
+  live afternoon = session.afternoon
+  live estimate = @afternoon.tally.estimate()
+  live truth = true_rate(@afternoon.number) * 10
+
+  <dialog.Dialog aria-label="Report" on.close={session.close_sheet()}>
+    <div class="report">
+      <hgroup>
+        <h2>"Sensitive for {@afternoon.tally.sensitive_percent()}% of the afternoon"</h2>
+        <p>
+          "You counted {@afternoon.tally.trails.with_commas()} of the "
+          "{@afternoon.arrived.with_commas()} particles that passed."
+        </p>
+      </hgroup>
+      <dl>
+        <Rate name="Your estimate" rate={@estimate?.rate} class="yours"/>
+        <Rate name="True rate" rate={@truth}/>
+        <Rate name="Uncorrected" rate={@estimate?.uncorrected_rate} class="uncorrected"/>
+      </dl>
+      <p class="verdict">{verdict(@estimate, @truth)}</p>
+      <Losses/>
+      <footer>
+        <button on.click={session.close_sheet()}>"Look back"</button>
+        <button on.click={session.begin(@afternoon.number, @afternoon.start)}>
+          "Same particles again"
+        </button>
+        <button class="primary" on.click={session.open(:setup)}>"Another afternoon"</button>
+      </footer>
+    </div>
+  </dialog.Dialog>
+}
+
+view Rate(name: Str, rate: Int?, ...div) {
+  <div ...>
+    <dt>{name}</dt>
+    <dd>
+      if rate is some(tenths) { {format.tenths(tenths)}<small>" a minute"</small> } else { "—" }
+    </dd>
+  </div>
+}
+
+view Losses() {
+  live losses = session.afternoon.logbook.losses()
+
+  if @losses.is_empty() {
+    <p class="flawless">"Not a second was lost. You’re ready for the real one."</p>
+    return
+  }
+
+  <h3>"Where the time went"</h3>
+  <ul>
+    for loss in @losses {
+      <li class="look-{loss.finding.look.name}">
+        <span>{loss.finding.title}</span>
+        <span>{format.duration(loss.seconds)}</span>
+        <div class="share" style.width="{F64(loss.seconds * 100) / F64(length)}%"></div>
+      </li>
+    }
+  </ul>
+}

@@ -1,0 +1,45 @@
+// The dialog for beginning another afternoon.
+import widgets/dialog
+import ../model/particles { AfternoonNumber }
+import ../model/starts { Start }
+import ../session
+
+pub view Setup() {
+  var start = session.afternoon.start
+  var number: AfternoonNumber? = session.any_number()
+
+  fn begin() { session.begin(@number else return, @start) }
+
+  <dialog.Dialog aria-label="New afternoon" on.close={session.close_sheet()}>
+    <form on.submit={begin()}>
+      <h2>"New afternoon"</h2>
+      <fieldset>
+        <legend>"How you find the chamber"</legend>
+        for choice in Start.all {
+          <label class="start" class.chosen={choice == @start}>
+            <input
+              type="radio"
+              name="start"
+              aria-label={choice.title}
+              checked={choice == @start}
+              on.change={@start = choice}
+            />
+            <span>{choice.title}<small>{choice.description}</small></span>
+          </label>
+        }
+      </fieldset>
+      <label>
+        "Afternoon number"
+        <input inputmode="numeric" aria-label="Afternoon number" value={edit @number}/>
+        <small>
+          "From 1 to 9999. The same number brings the same particles, so friends can compare. "
+          "You’re on {session.afternoon.number} now."
+        </small>
+      </label>
+      <footer>
+        <button type="button" on.click={session.close_sheet()}>"Cancel"</button>
+        <button class="primary" disabled={@number is none}>"Begin"</button>
+      </footer>
+    </form>
+  </dialog.Dialog>
+}
