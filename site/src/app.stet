@@ -8,6 +8,7 @@ import ./views/logbook_panel { LogbookPanel }
 import ./views/layers_panel { LayersPanel }
 import ./views/rate_panel { RatePanel }
 import ./session
+import ./views/notebook_panel { NotebookPanel }
 import ./views/report { Report }
 import ./views/setup { Setup }
 import ./views/time_bar { TimeBar }
@@ -36,7 +37,7 @@ view Page() {
       </div>
       <Timeline/>
       <div class="papers">
-        <div class="records"><LogbookPanel/></div>
+        <div class="records"><LogbookPanel/><NotebookPanel/></div>
         <Guide/>
       </div>
     </main>

@@ -1,4 +1,5 @@
 // The afternoon that's on the page, and the clock that runs it.
+import ./notebook
 import browser
 import router
 import ./model/starts { Start }
@@ -82,7 +83,11 @@ fn watch_a_second() {
 
 fn run_a_second() -> List<Particle> {
   particles = @afternoon.run_a_second()
-  if @afternoon.is_over() { @sheet = :report }
+  if @afternoon.is_over() {
+    @sheet = :report
+    notebook.note(@afternoon)
+  }
+
   particles
 }
 
