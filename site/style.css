@@ -72,6 +72,30 @@
 .instruments { grid-area: instruments; display: grid; grid-template-rows: 1fr auto; gap: 0.75rem; }
 .timeline { grid-area: timeline; }
 .papers { grid-area: papers; display: grid; grid-template-columns: minmax(0, 1fr) 27rem; gap: 0.75rem; }
-.records { display: grid; gap: 0.75rem; }
+.records { display: grid; grid-template: 1fr auto / minmax(0, 1fr); gap: 0.75rem; }
 
 .records td { font-size: 0.9rem; }
+
+@media (max-width: 72rem) {
+  .console main {
+    grid-template-columns: 16.5rem minmax(0, 1fr);
+    grid-template-areas:
+      "controls stage"
+      "instruments instruments"
+      "timeline timeline"
+      "papers papers";
+  }
+
+  .instruments { grid-template: auto / repeat(auto-fit, minmax(17rem, 1fr)); }
+  .papers { grid-template-columns: minmax(0, 1fr); }
+}
+
+@media (max-width: 46rem) {
+  .console { padding-inline: 0.6rem; }
+  .console h1 { font-size: 1.45rem; }
+
+  .console main {
+    grid-template-columns: minmax(0, 1fr);
+    grid-template-areas: "stage" "controls" "instruments" "timeline" "papers";
+  }
+}

@@ -82,3 +82,18 @@ test "the rate has no figure until there's sensitive time, and then leaves the r
   expect text_of(tab, ".rate .headline p") == measured
   expect text_of(tab, ".rate dd") == "208 | 5 min | 15 min | 832"
 }
+
+test "the console fits a phone, a tablet and a laptop" {
+  tab = open_paused()
+  tab.resize(each(340, 768, 1280), 800)
+  skip(tab, 15)
+  expect not tab.overflows_horizontally(css("html"))
+  expect not tab.overflows_horizontally(css(".controls"))
+}
+
+test "random clicking breaks nothing" {
+  set_time_limit(120s)
+  tab = open_paused()
+  tab.set_frame_rate(2)
+  tab.run_random_steps(60)
+}

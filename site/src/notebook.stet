@@ -1,10 +1,10 @@
 // The afternoons that were seen through to four o'clock, which the browser keeps.
-import ./model/afternoon { Afternoon }
-import ./model/particles { AfternoonNumber }
-import ./model/starts { Start }
 import fields
 import json { Json }
 import storage
+import ./model/afternoon { Afternoon }
+import ./model/particles { AfternoonNumber }
+import ./model/starts { Start }
 
 const attempts_kept = 20
 
@@ -40,6 +40,7 @@ pub fn note(afternoon: Afternoon) {
       sensitive_percent: u32(afternoon.tally.sensitive_percent()),
       rate: afternoon.tally.estimate().map(estimate => u32(estimate.rate)),
     })
+
     notebook.attempts.truncate(attempts_kept)
   })
 }

@@ -1,7 +1,7 @@
 // The afternoon that's on the page, and the clock that runs it.
-import ./notebook
 import browser
 import router
+import ./notebook
 import ./model/starts { Start }
 import ./model/sightings { Sighting, grow_older }
 import ./model/afternoon { Afternoon, length }

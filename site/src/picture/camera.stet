@@ -16,6 +16,9 @@ pub fn Pose.toward(self, goal: Pose, share: F64) -> Pose {
   if (goal.tilt - @tilt).abs() < 0.002 { goal } else { self + (goal - self) * min(share, 1.0) }
 }
 
+// The ruler's labels take this many pixels beside the chamber.
+const ruler_room = 44.0
+
 pub data Pixel { x: F64, y: F64 }
 
 pub type Camera {
@@ -48,7 +51,10 @@ pub fn Camera.new(pose: Pose, canvas_width: F64, canvas_height: F64) -> Camera {
     (top, bottom) = (min(top, pixel.y), max(bottom, pixel.y))
   }
 
-  scale = min(canvas_width * 0.86 / (right - left), canvas_height * 0.86 / (bottom - top))
+  scale = min(
+    max(canvas_width - 2.0 * ruler_room, 1.0) / (right - left),
+    canvas_height * 0.86 / (bottom - top),
+  )
   center = Pixel {
     x: (canvas_width - (left + right) * scale) / 2.0,
     y: (canvas_height - (top + bottom) * scale) / 2.0,
@@ -85,6 +91,6 @@ pub fn corners(up: Int) -> List<Point> {
 test "from the side, a layer is level however far back it is" {
   camera = Camera(Viewpoint.side.pose, 1000.0, 1000.0)
   expect corners(100).all(corner => camera.see(corner).y == camera.see(corners(100)[0]).y)
-  expect camera.see(corners(0)[0]).x.is_near(70.0, 0.01)
+  expect camera.see(corners(0)[0]).x.is_near(44.0, 0.01)
   expect camera.see(corners(height)[0]).y < camera.see(corners(0)[0]).y
 }

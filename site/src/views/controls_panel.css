@@ -63,3 +63,12 @@ input::-moz-range-thumb { border: 3px solid var(--panel); border-radius: 50%; ba
 .bar { height: 4px; border-radius: 2px; background: var(--line); }
 .bar span { display: block; height: 100%; border-radius: inherit; background: var(--tint); opacity: 0.7; }
 .ice { display: flex; align-items: center; gap: 0.6rem; }
+
+/* On a phone the knobs go two abreast, to stay near the picture that they change. */
+@media (max-width: 46rem) {
+  .controls { grid-template-columns: repeat(2, minmax(0, 1fr)); }
+  .knob { align-content: start; padding-inline: 0.6rem; }
+  .heading { flex-direction: column; }
+  .gauge { grid-template-columns: auto 1fr auto; }
+  .ice { flex-wrap: wrap; gap: 0.2rem 0.6rem; }
+}

@@ -19,3 +19,9 @@ strong { color: var(--look); }
   font-size: 0.78rem;
   font-weight: 700;
 }
+
+/* On a phone the sliders are below this, and mustn't jump from under a finger. */
+@media (max-width: 46rem) {
+  .diagnosis { min-height: 8.2rem; }
+  h2 { font-size: 1rem; }
+}

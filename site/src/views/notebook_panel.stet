@@ -21,14 +21,13 @@ pub view NotebookPanel() {
 
   <section class="panel notebook" aria-label="Finished afternoons">
     <h2>"Finished afternoons"</h2>
-    <data_table.Table
-      table={@table}
-      label="Attempts"
-      empty="Reach four o’clock, and the result is kept here."
-      style.max-height="16rem"
-    >
-      view cell(attempt, field) { "{cell_text(attempt, field)}" }
-    </data_table.Table>
+    if notebook.attempts.is_empty() {
+      <small class="muted">"Reach four o’clock, and the result is kept here."</small>
+    } else {
+      <data_table.Table table={@table} label="Attempts" style.max-height="16rem">
+        view cell(attempt, field) { "{cell_text(attempt, field)}" }
+      </data_table.Table>
+    }
   </section>
 }
 

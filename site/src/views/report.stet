@@ -21,7 +21,7 @@ pub view Report() {
   live estimate = @afternoon.tally.estimate()
   live truth = true_rate(@afternoon.number) * 10
 
-  <dialog.Dialog aria-label="Report" on.close={session.close_sheet()}>
+  <dialog.Dialog aria-label="Report" style.width="33rem" on.close={session.close_sheet()}>
     <div class="report">
       <hgroup>
         <h2>"Sensitive for {@afternoon.tally.sensitive_percent()}% of the afternoon"</h2>

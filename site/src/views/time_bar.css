@@ -8,3 +8,9 @@
 }
 
 .clock small { font-size: 0.8rem; color: var(--muted-foreground); }
+
+@media (max-width: 46rem) {
+  .time-bar { width: 100%; }
+  .clock { margin-inline-end: auto; }
+  .time-bar > button:not(.icon) { flex: 1 1 40%; }
+}

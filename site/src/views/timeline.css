@@ -25,6 +25,10 @@ header {
 .scale { display: grid; align-content: space-between; justify-items: end; line-height: 1; white-space: nowrap; }
 .hours { grid-column: 2; display: flex; justify-content: space-between; }
 
+/* A label has no width of its own, so that it's centered on its hour. */
+.hours span { display: flex; justify-content: center; width: 0; }
+.hours span:last-child { justify-content: end; }
+
 svg { grid-column: 2; width: 100%; border-radius: 3px; background: var(--room); }
 svg * { vector-effect: non-scaling-stroke; }
 .heights { height: 4rem; }
