@@ -36,7 +36,11 @@ test "the gauges show what the chamber is doing" {
 test "the felt dries, the console says so, and its advice brings the trails back" {
   tab = open_paused()
   expect text_of(tab, ".condition") == "Sensitive" and tab.count(css(".advice")) == 0
-  skip(tab, 20)
+  expect tab.count(css(".diagnosis strong")) == 0
+  skip(tab, 5)
+  expect text_of(tab, ".condition, .diagnosis strong")
+    == "Sensitive | The felt is losing alcohol faster than it drips in."
+  skip(tab, 15)
   expect text_of(tab, ".condition, .diagnosis h2, .diagnosis strong")
     == "Blank | The felt has dried out | Turn the alcohol supply up."
   expect text_of(tab, ".advised label, .advice") == "Alcohol supply | Turn up"

@@ -10,6 +10,7 @@
 h2 { margin: 0; font-size: 1.1rem; }
 p { margin: 0.3rem 0 0; font-size: 0.93rem; color: var(--muted-foreground); }
 strong { color: var(--look); }
+.look-sensitive strong { color: var(--faded); }
 
 .condition {
   padding: 0.1rem 0.6rem;

@@ -1,6 +1,7 @@
 // What the chamber is doing, why, and what to do about it.
 import ../model/findings { Remedy }
 import ../model/reading { Condition }
+import ../model/warnings { warning }
 import ../session
 
 table headline(condition: Condition) -> Str {
@@ -20,7 +21,16 @@ fn advice(remedy: Remedy) -> Text? {
   }
 }
 
+// While the chamber works there's nothing to mend, so this looks ahead.
+fn next_step() -> Text? {
+  if session.is_over { return none }
+  if session.finding != :working { return advice(session.finding.remedy) }
+  Text((try warning(session.afternoon.chamber, session.afternoon.controls)).text)
+}
+
 pub view DiagnosisPanel() {
+  live step = next_step()
+
   <section class="diagnosis look-{session.finding.look.name}" role="status" aria-label="Diagnosis">
     <div class="verdict">
       <span class="condition">{headline(session.condition)}</span>
@@ -28,8 +38,8 @@ pub view DiagnosisPanel() {
     </div>
     <p>
       {session.finding.explanation()}
-      if not session.is_over and advice(session.finding.remedy) is some(remedy) {
-        " "<strong>{remedy}</strong>
+      if @step is some(step) {
+        " "<strong>{step}</strong>
       }
     </p>
   </section>

@@ -1,0 +1,23 @@
+// Trouble that's on its way, for the console to mention while the chamber still works.
+import ./air { settled_flow }
+import ./alcohol { milliliter }
+import ./chamber { Chamber }
+import ./controls { Controls }
+import ./cooler { gram }
+import ./felt { drip, felt_size, vapor_at_felt, wet_enough }
+
+pub table Warning | text: Str {
+  ice_low         | "The dry ice is getting low."
+  felt_filling    | "The felt is filling up, and will drip."
+  bottle_low      | "The bottle is nearly empty."
+  felt_drying     | "The felt is losing alcohol faster than it drips in."
+}
+
+pub fn warning(chamber: Chamber, controls: Controls) -> Warning? {
+  arriving = drip(controls.supply, chamber.in_bottle)
+  leaving = settled_flow(chamber.plate, vapor_at_felt(chamber.lid, chamber.in_felt))
+  if chamber.cooler.ice < 400 * gram { return :ice_low }
+  if chamber.in_felt > felt_size * 4 / 5 and arriving > leaving { return :felt_filling }
+  if 0 < chamber.in_bottle < milliliter / 2 { return :bottle_low }
+  if chamber.in_felt < wet_enough * 4 / 5 and arriving < leaving { :felt_drying } else { none }
+}
