@@ -25,7 +25,12 @@
 :root, body, .console { background: var(--room); }
 
 /* The look's tables and dialogs take their backgrounds from these. */
-:root, .console { --background: var(--panel); --card: var(--panel); --popover: #141d29; --border: var(--line); }
+:root, .console {
+  --background: var(--panel);
+  --card: var(--panel);
+  --popover: light-dark(white, #141d29);
+  --border: var(--line);
+}
 
 .look-sensitive { --look: var(--sensitive); }
 .look-faded { --look: var(--faded); }

@@ -42,7 +42,7 @@ test "the felt dries, the console says so, and its advice brings the trails back
     == "Sensitive | The felt is losing alcohol faster than it drips in."
   skip(tab, 15)
   expect text_of(tab, ".condition, .diagnosis h2, .diagnosis strong")
-    == "Blank | The felt has dried out | Turn the alcohol supply up."
+    == "Blank | The felt is too dry | Turn the alcohol supply up."
   expect text_of(tab, ".advised label, .advice") == "Alcohol supply | Turn up"
 
   tab.type("Alcohol supply", "12")
@@ -56,7 +56,7 @@ test "the plate warms, and ice can be added only while there's room and a spare"
   tab.type("Alcohol supply", "4")
   expect tab.is_disabled("Add ice") and tab.is_visible("2 spare, no room yet")
   skip(tab, 50)
-  expect text_of(tab, ".diagnosis h2") == "The dry ice is running out"
+  expect text_of(tab, ".diagnosis h2") == "The tray needs more dry ice"
   tab.click("Add ice")
   expect tab.is_disabled("Add ice") and tab.is_visible("1 spare, no room yet")
   skip(tab, 30)

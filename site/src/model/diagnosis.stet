@@ -24,11 +24,27 @@ const ample_volts = 120
 pub fn diagnose(chamber: Chamber, controls: Controls, condition: Condition) -> Finding {
   claim (result.look == :sensitive) == (condition == :sensitive)
   claim (result.look == :foggy) == (condition == :foggy)
+  claim is_fair(result, chamber, controls)
 
   match condition {
     :sensitive => :working
     :foggy => why_foggy(chamber, controls)
     :patchy | :blank => why_faded(chamber, controls)
+  }
+}
+
+// The club is never sent after a felt, a tray or a voltage that's in good order.
+spec fn is_fair(finding: Finding, chamber: Chamber, controls: Controls) -> Bool {
+  is_plate_held = chamber.cooler.reach() <= controls.plate * degree
+  match finding {
+    :dry_felt => chamber.in_felt < wet_enough and chamber.in_bottle > 0 and controls.supply < 15
+    :empty_bottle => chamber.in_felt < wet_enough and chamber.in_bottle == 0
+    :dripping => chamber.is_dripping and controls.supply > 0
+    :low_ice => not is_plate_held and chamber.cooler.can_add_block()
+    :no_ice => not is_plate_held and chamber.cooler.spare_blocks == 0
+    :strong_field => controls.volts > gentle_volts
+    :weak_field => controls.volts < ample_volts
+    else => true
   }
 }
 
@@ -60,7 +76,7 @@ fn Outlook.is_clear(self) -> Bool {
 }
 
 fn why_faded(chamber: Chamber, controls: Controls) -> Finding {
-  claim result.look == :faded
+  claim result.look == :faded and is_fair(result, chamber, controls)
 
   now = Outlook(chamber, controls)
   if now.has_trails() {
@@ -100,7 +116,7 @@ fn ice_finding(chamber: Chamber) -> Finding {
 }
 
 fn why_foggy(chamber: Chamber, controls: Controls) -> Finding {
-  claim result.look == :foggy
+  claim result.look == :foggy and is_fair(result, chamber, controls)
 
   if chamber.is_dripping and controls.supply > 0 { return :dripping }
   now = Outlook(chamber, controls)

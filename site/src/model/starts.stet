@@ -5,7 +5,7 @@ import ./controls { Controls }
 import ./cooler { Cooler, tray_size }
 
 pub table Start | title: Str              | description: Str {
-  running       | "Already running"       | "There are trails now, but they won't last."
+  running       | "Already running"       | "There are trails now, but they won’t last."
   warm          | "From room temperature" | "Nothing is set yet. Find the first trail."
   foggy         | "Left in a fog"         | "Someone has meddled with more than one control."
 }

@@ -17,7 +17,7 @@ test "the report gives the estimate beside the truth, and says where the time we
   expect text_of(tab, ".report .verdict")
     == "The true rate is inside your likely range of 38.6 to 46.7."
   expect text_of(tab, ".report li span")
-    == "The dry ice is running out | 74 min 34 s | The felt has dried out | 34 min 57 s"
+    == "The tray needs more dry ice | 74 min 34 s | The felt is too dry | 34 min 57 s"
 
   tab.click("Look back")
   expect tab.attribute(css(".truth"), "y1") == "-450"
