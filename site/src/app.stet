@@ -1,14 +1,14 @@
 // A console over a simulated cloud chamber.
 import widgets/tooltips { Tooltips }
+import ./session
 import ./views/chamber_view { ChamberView }
 import ./views/controls_panel { ControlsPanel }
 import ./views/diagnosis_panel { DiagnosisPanel }
 import ./views/guide { Guide }
-import ./views/logbook_panel { LogbookPanel }
 import ./views/layers_panel { LayersPanel }
-import ./views/rate_panel { RatePanel }
-import ./session
+import ./views/logbook_panel { LogbookPanel }
 import ./views/notebook_panel { NotebookPanel }
+import ./views/rate_panel { RatePanel }
 import ./views/report { Report }
 import ./views/setup { Setup }
 import ./views/time_bar { TimeBar }
@@ -20,7 +20,8 @@ view Page() {
       <hgroup>
         <h1>"Coaxing the Cloud Chamber"</h1>
         <p>
-          "Afternoon {session.afternoon.number}. Keep the trails coming until four, and measure how often particles pass."
+          "Afternoon {session.afternoon.number}. Keep the trails coming until four, "
+          "and measure how often particles pass."
         </p>
       </hgroup>
       <TimeBar/>

@@ -1,12 +1,12 @@
 // The afternoon that's on the page, and the clock that runs it.
 import browser
 import router
-import ./notebook
-import ./model/starts { Start }
-import ./model/sightings { Sighting, grow_older }
 import ./model/afternoon { Afternoon, length }
 import ./model/controls { Knob }
 import ./model/particles { AfternoonNumber, Particle }
+import ./model/sightings { Sighting, grow_older }
+import ./model/starts { Start }
+import ./notebook
 
 // A trail stays on the screen for `trail_seconds` of real time, since at speed it would be gone
 // before anyone saw it.

@@ -1,12 +1,12 @@
 // Paints the plate, the glass and the lid.
 import browser
-import ./camera { Camera, corners }
 import ../model/air { layer_count }
 import ../model/alcohol { degree }
 import ../model/chamber { Chamber }
 import ../model/felt { wet_enough }
 import ../model/reading { LayerState, Reading }
 import ../model/space { Point, beam_end, beam_start, centimeter, height, layer_height }
+import ./camera { Camera, corners }
 
 pub type Pen = CanvasRenderingContext2D
 

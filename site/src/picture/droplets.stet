@@ -2,14 +2,14 @@
 import browser
 import math { tau }
 import random
-import ./apparatus { Pen, trace_shape }
-import ./camera { Camera, corners }
 import ../model/air { layer_count }
 import ../model/particles { Kind }
 import ../model/reading { Reading }
 import ../model/sightings { Sighting }
 import ../model/space { Point, depth, height, layer_height, width }
 import ../model/trails { Trail, can_hold_droplet }
+import ./apparatus { Pen, trace_shape }
+import ./camera { Camera, corners }
 
 // Specks of mist start from these places, and keep falling through the chamber.
 const specks = scattered(2_400)

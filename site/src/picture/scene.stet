@@ -1,10 +1,10 @@
 // Everything that one picture of the chamber shows, painted from the back to the front.
-import ./apparatus { Pen }
-import ./camera { Camera }
-import ./droplets
 import ../model/chamber { Chamber }
 import ../model/reading { Reading }
 import ../model/sightings { Sighting }
+import ./apparatus { Pen }
+import ./camera { Camera }
+import ./droplets
 
 pub data Scene {
   camera: Camera,
