@@ -52,3 +52,24 @@ test "unseen particles are ringed in amber, but only on request" {
   after = colors_at(tab, 17) + colors_at(tab, 22)
   expect after.any(color => color.a > 80 and color.r > color.b + 80)
 }
+
+test "trails come back with the vapor, and new ones keep coming while the clock runs" {
+  set_time_limit(120s)
+  tab = open_from_the_side()
+  tab.set_frame_rate(4)
+  skip(tab, 20)
+  wait(500ms)
+  expect not colors_at(tab, 22).any(is_painted)
+
+  tab.type("Alcohol supply", "12")
+  skip(tab, 5)
+  wait(500ms)
+  expect colors_at(tab, 22).any(is_painted)
+
+  // By now, every trail from the skip has gone.
+  tab.click("60×")
+  wait(1s)
+  tab.click("Pause")
+  wait(500ms)
+  expect (colors_at(tab, 17) + colors_at(tab, 22)).any(is_painted)
+}
