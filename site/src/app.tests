@@ -51,6 +51,31 @@ test "the felt dries, the console says so, and its advice brings the trails back
   expect text_of(tab, ".condition") == "Sensitive"
 }
 
+test "too much alcohol fogs the chamber, and turning it down clears the fog" {
+  tab = open_paused()
+  tab.type("Alcohol supply", "15")
+  skip(tab, 10)
+  expect text_of(tab, ".condition, .diagnosis h2, .diagnosis strong")
+    == "Foggy | The felt is dripping | Turn the alcohol supply down."
+  expect text_of(tab, ".advised label, .advice") == "Alcohol supply | Turn down"
+
+  tab.type("Alcohol supply", "3")
+  skip(tab, 5)
+  expect text_of(tab, ".condition") == "Sensitive"
+}
+
+test "a patchy chamber can hold some trails, but none are counted" {
+  tab = open_paused()
+  skip(tab, 10)
+  tab.set_frame_rate(4)
+  tab.click("60×")
+  wait(1s)
+  expect text_of(tab, ".condition, .layers .summary") == "Patchy | Trails can form at 1.0–2.5 cm."
+
+  // The beam was last wholly ready at 2:10:29.
+  expect text_of(tab, ".rate dd").starts_with("{particles_between(0, 629)} | 10 min 29 s | 31 s")
+}
+
 test "the plate warms, and ice can be added only while there's room and a spare" {
   tab = open_paused()
   tab.type("Alcohol supply", "4")

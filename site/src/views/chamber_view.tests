@@ -24,6 +24,8 @@ fn colors_at(tab: BrowserTab, millimeters: Int) -> List<TestColor> {
 // The walls and the beam are faint, so anything this solid is a droplet or a ring.
 fn is_painted(color: TestColor) -> Bool { color.a > 150 }
 
+fn is_amber(color: TestColor) -> Bool { color.a > 80 and color.r > color.b + 80 }
+
 test "trails are painted in the ready layers alone, and go when the field sweeps those" {
   set_time_limit(120s)
   tab = open_from_the_side()
@@ -50,7 +52,14 @@ test "unseen particles are ringed in amber, but only on request" {
   tab.click("Ring unseen particles")
   wait(100ms)
   after = colors_at(tab, 17) + colors_at(tab, 22)
-  expect after.any(color => color.a > 80 and color.r > color.b + 80)
+  expect after.any(is_amber)
+
+  // Once nothing is missed, the old rings fade.
+  tab.type("Clearing voltage", "160")
+  tab.set_frame_rate(4)
+  tab.click("10×")
+  wait(3s)
+  expect not (colors_at(tab, 17) + colors_at(tab, 22)).any(is_amber)
 }
 
 test "trails come back with the vapor, and new ones keep coming while the clock runs" {
