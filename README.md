@@ -49,4 +49,4 @@ That the diagnosis names the most useful cause is only tested. From thousands of
 | picture/ | The camera, the canvas's painting and the timeline's paths |
 | views/ | The panels and dialogs, each beside its styles |
 
-Of Stet's own parts, the page uses the look, icons, dialog, tooltips and extra/data_table. It leaves tabs, since the viewpoints move one camera and have no panels, and shortcuts, since every control is one Tab stop on a single screen. It leaves toasts too, since advice has to stay for as long as its cause does.
+Of Stet's own parts, the page uses the look, icons, dialog, tooltips and extra/data_table. It leaves tabs, since the viewpoints move one camera and have no panels, and shortcuts, since there are few controls and the keyboard reaches them all. It leaves toasts too, since advice has to stay for as long as its cause does.

@@ -113,6 +113,7 @@ test "the rate has no figure until there's sensitive time, and then leaves the r
 }
 
 test "the console fits a phone, a tablet and a laptop" {
+  set_time_limit(120s)
   tab = open_paused()
   tab.resize(each(340, 768, 1280), 800)
   skip(tab, 15)

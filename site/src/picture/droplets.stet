@@ -90,7 +90,8 @@ pub fn paint_trail(pen: Pen, camera: Camera, reading: Reading, trail: Trail, sig
   core = max(camera.scale * 7.0, 1.1)
   halo = core * (2.6 + 2.0 * progress)
 
-  pen.fill_style = "rgb(130 200 255 / {strength * 0.07})"
+  // A halo that's any fainter would be rounded to green.
+  pen.fill_style = "rgb(130 200 255 / {if strength < 0.25 { 0.0 } else { strength * 0.07 }})"
   for pixel in pixels {
     pen.fill_rect(pixel.x - halo / 2.0, pixel.y - halo / 2.0, halo, halo)
   }
