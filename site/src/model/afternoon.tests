@@ -1,3 +1,5 @@
+import ./findings { Look, Remedy }
+import ./helpers { well_set }
 import ./particles { true_rate }
 import ./trails { condense }
 
@@ -29,6 +31,50 @@ test "with care, the alcohol and the ice last the whole afternoon" {
 
   expect afternoon.tally.sensitive_seconds == length
   expect afternoon.tally.trails == afternoon.arrived
+}
+
+fn from_room_temperature(controls: Controls) -> Afternoon {
+  var afternoon = Afternoon(417, :warm)
+  for knob in Knob.all { afternoon.turn(knob, controls.setting(knob)) }
+  afternoon
+}
+
+// When each spell began, how it's logged, and what was advised.
+fn advice_given(afternoon: Afternoon) -> List<(Int, Look, Remedy)> {
+  afternoon.logbook.spells.map(spell => (spell.start, spell.finding.look, spell.finding.remedy))
+}
+
+test "the time before a fog is logged as faded, under the advice that would have prevented it" {
+  var afternoon = from_room_temperature(Controls { ..well_set, volts: 0 })
+  run_until(edit afternoon, 10)
+  expect advice_given(afternoon)
+    == [(0, :faded, :turn_up(:voltage)), (292, :foggy, :turn_up(:voltage))]
+  expect afternoon.finding() == :weak_field
+}
+
+test "turning the voltage up in time prevents the fog" {
+  var afternoon = from_room_temperature(Controls { ..well_set, volts: 0 })
+  run_until(edit afternoon, 3)
+  afternoon.turn(:voltage, 160)
+  run_until(edit afternoon, 10)
+  expect advice_given(afternoon)
+    == [(0, :faded, :turn_up(:voltage)), (180, :faded, :wait), (335, :sensitive, :nothing)]
+  expect (afternoon.tally.trails, afternoon.tally.sensitive_seconds) == (180, 265)
+}
+
+test "good settings are waited for" {
+  var afternoon = from_room_temperature(well_set)
+  run_until(edit afternoon, 10)
+  expect afternoon.logbook.spells.map(spell => (spell.start, spell.finding))
+    == [(0, :cooling), (142, :settling), (335, :working)]
+}
+
+test "a chamber that's sensitive on its way to fog still counts its trails" {
+  var afternoon = from_room_temperature(Controls { lid: 44, plate: -38, supply: 8, volts: 160 })
+  run_until(edit afternoon, 10)
+  expect advice_given(afternoon)
+    == [(0, :faded, :turn_down(:lid)), (192, :sensitive, :nothing), (217, :foggy, :turn_down(:lid))]
+  expect (afternoon.tally.trails, afternoon.tally.sensitive_seconds) == (19, 25)
 }
 
 type Meddling = turn(Knob, u8) | add_ice | wait_a_minute

@@ -1,0 +1,58 @@
+import test_tabs { BrowserTab, css, wait }
+import ../page_helpers { open_paused, skip, text_of }
+
+with test_tabs
+
+// Begins afternoon 417 from room temperature, and makes these settings with the clock paused.
+fn open_warm(lid: Int, plate: Int, supply: Int, volts: Int) -> BrowserTab {
+  tab = open_paused()
+  tab.set_frame_rate(4)
+  tab.click("New afternoon")
+  tab.click("From room temperature")
+  tab.type("Afternoon number", "417")
+  tab.click("Begin")
+  tab.click("Pause")
+  tab.type("Warm lid", "{lid}")
+  tab.type("Cold plate", "{plate}")
+  tab.type("Alcohol supply", "{supply}")
+  tab.type("Clearing voltage", "{volts}")
+  tab
+}
+
+// The condition, the advice, and any slider that's marked.
+fn advice_in(tab: BrowserTab) -> Text {
+  text_of(tab, ".condition, .diagnosis strong") + " | " + text_of(tab, ".advised label, .advice")
+}
+
+test "with no voltage, the advice from the start is to turn it up, and then to wait" {
+  tab = open_warm(30, -30, 4, 0)
+  expect advice_in(tab) == "Blank | Turn the clearing voltage up. | Clearing voltage | Turn up"
+  tab.click("60×")
+  wait(3s)
+  tab.click("Pause")
+  expect text_of(tab, ".clock") == "2:03:00 pm"
+  expect advice_in(tab) == "Blank | Turn the clearing voltage up. | Clearing voltage | Turn up"
+  expect tab.is_visible("Nothing to measure")
+
+  tab.type("Clearing voltage", "160")
+  expect text_of(tab, ".diagnosis strong") == "Give it a moment." and tab.count(css(".advice")) == 0
+}
+
+test "a lid that's far too hot, or a plate that's far too cold, is marked at once" {
+  tab = open_warm(44, -38, 8, 160)
+  expect advice_in(tab) == "Blank | Turn the warm lid down. | Warm lid | Turn down"
+
+  tab.type("Warm lid", "30")
+  tab.type("Cold plate", "-42")
+  tab.type("Alcohol supply", "4")
+  expect advice_in(tab) == "Blank | Turn the cold plate up. | Cold plate | Turn up"
+}
+
+test "a soaking felt isn't waited for with no voltage" {
+  tab = open_paused()
+  skip(tab, 20)
+  tab.type("Alcohol supply", "12")
+  expect text_of(tab, ".diagnosis h2") == "The felt is soaking up alcohol"
+  tab.type("Clearing voltage", "0")
+  expect advice_in(tab) == "Blank | Turn the clearing voltage up. | Clearing voltage | Turn up"
+}
