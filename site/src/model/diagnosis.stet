@@ -25,6 +25,7 @@ pub fn diagnose(chamber: Chamber, controls: Controls, condition: Condition) -> F
   claim (result.look == :sensitive) == (condition == :sensitive)
   claim (result.look == :foggy) == (condition == :foggy)
   claim is_fair(result, chamber, controls)
+  claim if result.remedy == :wait { not is_heading_for_fog(chamber, controls) }
 
   match condition {
     :sensitive => :working
@@ -46,6 +47,14 @@ spec fn is_fair(finding: Finding, chamber: Chamber, controls: Controls) -> Bool 
     :weak_field => controls.volts < ample_volts
     else => true
   }
+}
+
+// Some of the beam will be fog once the air has settled, even if the felt gets no wetter.
+spec fn is_heading_for_fog(chamber: Chamber, controls: Controls) -> Bool {
+  lid = controls.lid * degree
+  air = Air.settled(chamber.plate_goal(controls), lid, vapor_at_felt(lid, chamber.in_felt))
+  fog_point = clean_fog_point - ions_left_by(controls.volts)
+  any layer in beam_start..beam_end { air.saturation(layer) >= fog_point }
 }
 
 // The things that decide where the air is heading.

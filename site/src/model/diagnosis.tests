@@ -105,3 +105,54 @@ fn expect_recovery(first: Controls, minutes: Neglect) {
 
   expect finding_in(chamber, controls) == :working
 }
+
+// Really waits for half an hour, and passes over any fog that has cleared after ten minutes. The
+// console needn't foresee low ice or a felt that overfills, so neither is allowed to happen.
+fn waiting_ends_in_fog(take chamber: Chamber, controls: Controls) -> Bool {
+  was_dripping = chamber.is_dripping
+  for second in 0..30 * 60 {
+    is_eased = not was_dripping and chamber.in_felt > felt_size * 3 / 4
+    chamber.add_ice()
+    chamber.run_a_second(if is_eased { Controls { ..controls, supply: 0 } } else { controls })
+    if second < 10 * 60 or second % 10 != 0 { continue }
+    if Reading(chamber, controls).condition() == :foggy { return true }
+  }
+
+  false
+}
+
+fn expect_waiting_to_be_safe(chamber: Chamber, controls: Controls) {
+  finding = finding_in(chamber, controls)
+  if finding.look == :faded and finding.remedy == :wait {
+    expect not waiting_ends_in_fog(chamber, controls)
+  }
+}
+
+test "waiting never ends in fog when that's the advice" (
+  first: Controls,
+  minutes: Neglect,
+  second: Controls,
+) {
+  set_time_limit(120s)
+  expect_waiting_to_be_safe(chamber_after(minutes, first), second)
+}
+
+test "waiting is safe all over the controls' ranges, with a wet, drying, dry or dripping felt" {
+  set_time_limit(120s)
+  chamber = each(
+    fresh_chamber(),
+    chamber_after(8, Controls { ..well_set, supply: 0 }),
+    chamber_after(25, Controls { ..well_set, supply: 0 }),
+    chamber_after(10, Controls { lid: 10, plate: -10, supply: 9, volts: 160 }),
+  )
+
+  for lid in 20..=50 by 5 {
+    for plate in -50..=-15 by 5 {
+      for supply in [0, 3, 6, 10, 15] {
+        for volts in [0, 20, 60, 160, 400] {
+          expect_waiting_to_be_safe(chamber, Controls { lid, plate, supply, volts })
+        }
+      }
+    }
+  }
+}
