@@ -26,6 +26,11 @@ pub fn Air.new() -> Air {
 // The air as it ends up if the plate, the lid and the felt stay as they are, and no fog forms. Heat
 // and vapor then both rise in a straight line from the plate to the lid.
 pub fn Air.settled(plate: Temperature, lid: Temperature, vapor_at_felt: Size) -> Air {
+  claim every layer: Layer {
+    result.temperatures[layer] == between(plate, lid, layer)
+      and result.vapor[layer] == between(min(capacity(plate), vapor_at_felt), vapor_at_felt, layer)
+  }
+
   vapor_at_plate = min(capacity(plate), vapor_at_felt)
   var air = Air()
   for layer in 0..layer_count {
@@ -36,9 +41,32 @@ pub fn Air.settled(plate: Temperature, lid: Temperature, vapor_at_felt: Size) ->
   air
 }
 
+// More vapor at the felt never leaves a layer of the settled air less concentrated.
+pub proof fn more_vapor_settles_richer(
+  plate: Temperature,
+  lid: Temperature,
+  less: Size,
+  more: Size,
+) {
+  require less <= more
+  claim every layer: Layer {
+    Air.settled(plate, lid, less).saturation(layer)
+      <= Air.settled(plate, lid, more).saturation(layer)
+  }
+
+  prove every layer: Layer {
+    Air.settled(plate, lid, less).vapor[layer] <= Air.settled(plate, lid, more).vapor[layer]
+  }
+}
+
 // What evaporates from the felt in a second, once the air has settled.
 pub fn settled_flow(plate: Temperature, vapor_at_felt: Size) -> Int {
   max(vapor_at_felt - capacity(plate), 0) / (3 * (layer_count + 1))
+}
+
+// The vapor at the felt from which `settled_flow` would be this much.
+pub fn vapor_for_flow(plate: Temperature, flow: Size) -> Size {
+  capacity(plate) + flow * 3 * (layer_count + 1)
 }
 
 fn between(at_plate: Int, at_lid: Int, layer: Layer) -> Int {
@@ -49,6 +77,17 @@ fn between(at_plate: Int, at_lid: Int, layer: Layer) -> Int {
 
 pub fn Air.saturation(self, layer: Layer) -> Int {
   alcohol.saturation(@vapor[layer], @temperatures[layer])
+}
+
+// What this air would give back to the felt on its way to `settled`, beyond the steady flow. Each
+// layer's surplus is shared between the plate and the felt, and the nearer one gets more.
+pub fn Air.owed_to_felt(self, settled: Air) -> Int {
+  var owed = 0
+  for layer in 0..layer_count {
+    owed += between(0, @vapor[layer] - settled.vapor[layer], layer)
+  }
+
+  owed
 }
 
 // In one second, each layer comes to the average of itself and its two neighbors. That's rounded to

@@ -2,11 +2,13 @@
 //
 // The air lags minutes behind the controls, so a cause is found by asking where the air is heading,
 // and where it would head if one thing were put right.
-import ./air { Air, settled_flow }
+import ./air { Air, settled_flow, vapor_for_flow }
 import ./alcohol { Temperature, degree }
-import ./chamber { Chamber, clean_fog_point, gentle_volts, ions_left_by, trail_point }
+import ./chamber {
+  Chamber, clean_fog_point, condensing_point, gentle_volts, ions_left_by, trail_point,
+}
 import ./controls { Controls, Knob }
-import ./felt { InFelt, drip, felt_size, vapor_at_felt, wet_enough }
+import ./felt { InFelt, drip, felt_size, in_felt_for, vapor_at_felt, wet_enough }
 import ./findings { Finding }
 import ./reading { Condition }
 import ./space { beam_end, beam_start }
@@ -26,6 +28,9 @@ pub fn diagnose(chamber: Chamber, controls: Controls, condition: Condition) -> F
   claim (result.look == :foggy) == (condition == :foggy)
   claim is_fair(result, chamber, controls)
   claim if result.remedy == :wait { not is_heading_for_fog(chamber, controls) }
+  claim if result.look == :faded and is_heading_for_fog(chamber, controls) {
+    any cause: FogCause { result == cause.when_faded }
+  }
 
   match condition {
     :sensitive => :working
@@ -40,11 +45,11 @@ spec fn is_fair(finding: Finding, chamber: Chamber, controls: Controls) -> Bool 
   match finding {
     :dry_felt => chamber.in_felt < wet_enough and chamber.in_bottle > 0 and controls.supply < 15
     :empty_bottle => chamber.in_felt < wet_enough and chamber.in_bottle == 0
-    :dripping => chamber.is_dripping and controls.supply > 0
+    :dripping | :dripping_ahead => chamber.is_dripping and controls.supply > 0
     :low_ice => not is_plate_held and chamber.cooler.can_add_block()
     :no_ice => not is_plate_held and chamber.cooler.spare_blocks == 0
     :strong_field => controls.volts > gentle_volts
-    :weak_field => controls.volts < ample_volts
+    :weak_field | :weak_field_ahead => controls.volts < ample_volts
     else => true
   }
 }
@@ -69,8 +74,10 @@ fn Outlook.new(chamber: Chamber, controls: Controls) -> Outlook {
   }
 }
 
+fn Outlook.air(self) -> Air { Air.settled(@plate, @lid, vapor_at_felt(@lid, @in_felt)) }
+
 fn Outlook.beam(self) -> List<Int> {
-  air = Air.settled(@plate, @lid, vapor_at_felt(@lid, @in_felt))
+  air = @air()
   List.filled_by(beam_end - beam_start, index => air.saturation(beam_start + index))
 }
 
@@ -79,14 +86,59 @@ fn Outlook.has_trails(self) -> Bool {
   @beam().all(saturation => saturation >= needed)
 }
 
-fn Outlook.is_clear(self) -> Bool {
-  allowed = clean_fog_point - ions_left_by(@volts) - margin
-  @beam().all(saturation => saturation < allowed)
+fn Outlook.stays_below(self, limit: Int) -> Bool {
+  @beam().all(saturation => saturation < limit - margin)
+}
+
+fn Outlook.is_clear(self) -> Bool { @stays_below(clean_fog_point - ions_left_by(@volts)) }
+
+// A fog has the same causes whether it has come or is still on its way.
+table FogCause | when_foggy: Finding | when_faded: Finding {
+  spray        | :dripping           | :dripping_ahead
+  ions         | :weak_field         | :weak_field_ahead
+  lid          | :hot_lid            | :hot_lid_ahead
+  plate        | :cold_plate         | :cold_plate_ahead
+}
+
+fn Outlook.fog_cause(self, controls: Controls) -> FogCause? {
+  if @is_clear() { return none }
+  if Outlook { ..self, volts: max(@volts, ample_volts) }.is_clear() { return :ions }
+  if is_set_cold(controls) { :plate } else { :lid }
+}
+
+// Why waiting would end in fog, if it would.
+fn coming_fog(chamber: Chamber, controls: Controls) -> FogCause? {
+  claim if result is none { not is_heading_for_fog(chamber, controls) }
+
+  now = Outlook(chamber, controls)
+  arriving = drip(controls.supply, chamber.in_bottle)
+  leaving = settled_flow(now.plate, vapor_at_felt(now.lid, now.in_felt))
+  ahead = Outlook { ..now, in_felt: wettest_felt(chamber, now, arriving) }
+  proof air.more_vapor_settles_richer(
+    now.plate,
+    now.lid,
+    vapor_at_felt(now.lid, now.in_felt),
+    vapor_at_felt(now.lid, ahead.in_felt),
+  )
+
+  // In a lasting spray, any vapor that's rich enough for a trail turns to fog.
+  keeps_dripping = chamber.is_dripping and arriving > leaving
+  if keeps_dripping and not ahead.stays_below(condensing_point) { return :spray }
+  ahead.fog_cause(controls)
+}
+
+// The felt takes vapor back from the air when the lid is turned down. It also soaks up the drip,
+// until it loses as much as it gets or has had the whole bottle.
+fn wettest_felt(chamber: Chamber, now: Outlook, arriving: Size) -> InFelt {
+  rewetted = min(now.in_felt + max(chamber.air.owed_to_felt(now.air()), 0), felt_size)
+  balanced = in_felt_for(now.lid, vapor_for_flow(now.plate, arriving))
+  max(rewetted, min(balanced, rewetted + chamber.in_bottle))
 }
 
 fn why_faded(chamber: Chamber, controls: Controls) -> Finding {
   claim result.look == :faded and is_fair(result, chamber, controls)
 
+  if coming_fog(chamber, controls) is some(cause) { return cause.when_faded }
   now = Outlook(chamber, controls)
   if now.has_trails() {
     return if chamber.plate > now.plate + 2 * degree { :cooling } else { :settling }
@@ -128,10 +180,7 @@ fn why_foggy(chamber: Chamber, controls: Controls) -> Finding {
   claim result.look == :foggy and is_fair(result, chamber, controls)
 
   if chamber.is_dripping and controls.supply > 0 { return :dripping }
-  now = Outlook(chamber, controls)
-  if now.is_clear() { return :clearing }
-  if Outlook { ..now, volts: max(now.volts, ample_volts) }.is_clear() { return :weak_field }
-  if is_set_cold(controls) { :cold_plate } else { :hot_lid }
+  Outlook(chamber, controls).fog_cause(controls)?.when_foggy else :clearing
 }
 
 // Either the lid or the plate can change the gap between them. The advice is for the one that

@@ -2,6 +2,7 @@ import ./cooler { Cooler, block, gram }
 import ./felt { felt_size }
 import ./helpers { chamber_after, fresh_chamber, run_for, well_set }
 import ./reading { Reading }
+import ./starts { first_chamber, first_controls }
 
 fn finding_in(chamber: Chamber, controls: Controls) -> Finding {
   diagnose(chamber, controls, Reading(chamber, controls).condition())
@@ -48,6 +49,54 @@ test "once the cause is put right, the advice is to wait" {
     == :settling
 }
 
+test "the cause of a fog is named before it comes" {
+  warm = fresh_chamber()
+  expect finding_in(warm, Controls { ..well_set, volts: 0 }) == :weak_field_ahead
+  expect finding_in(warm, Controls { ..well_set, lid: 42, supply: 8 }) == :hot_lid_ahead
+  expect finding_in(warm, Controls { ..well_set, plate: -42 }) == :cold_plate_ahead
+
+  // A gentler field would let trails form, but only until the fog came.
+  expect finding_in(warm, Controls { ..well_set, plate: -35, volts: 600 }) == :cold_plate_ahead
+}
+
+test "a felt that's dripping already is named, until the supply is less than evaporates" {
+  chamber = chamber_after(10, Controls { lid: 10, plate: -10, supply: 9, volts: 160 })
+
+  // At these settings, 4.1 mL/h evaporates.
+  expect finding_in(chamber, Controls { ..well_set, supply: 5 }) == :dripping_ahead
+  expect finding_in(chamber, Controls { ..well_set, supply: 4 }) == :cooling
+}
+
+test "a dry felt brings fog only if the drip will make it wet enough to" {
+  dry = chamber_after(25, Controls { ..well_set, supply: 0 })
+  expect finding_in(dry, Controls { ..well_set, supply: 1, volts: 0 }) == :dry_felt
+  expect finding_in(dry, Controls { ..well_set, supply: 3, volts: 0 }) == :weak_field_ahead
+  expect finding_in(dry, Controls { ..well_set, lid: 42, supply: 4 }) == :dry_felt
+  expect finding_in(dry, Controls { ..well_set, lid: 42, supply: 8 }) == :hot_lid_ahead
+
+  var drained = chamber_after(43, Controls { ..well_set, supply: 15 })
+  drained.add_ice()
+  run_for(edit drained, well_set, 35)
+  expect finding_in(drained, Controls { ..well_set, supply: 15, volts: 0 }) == :empty_bottle
+}
+
+test "a lid that's turned down wets the felt from the air, and that fog is foreseen too" {
+  chamber = chamber_after(3, Controls { lid: 38, plate: -5, supply: 0, volts: 160 })
+  controls = Controls { lid: 10, plate: -46, supply: 0, volts: 40 }
+  expect Outlook(chamber, controls).is_clear() and waiting_ends_in_fog(chamber, controls)
+  expect finding_in(chamber, controls) == :cold_plate_ahead
+}
+
+test "a fog that will clear by itself doesn't make the settings wrong" {
+  var chamber = chamber_after(2, Controls { lid: 40, plate: -5, supply: 7, volts: 0 })
+  controls = Controls { lid: 11, plate: -45, supply: 0, volts: 192 }
+  expect finding_in(chamber, controls) == :cooling
+  run_for(edit chamber, controls, 10)
+  expect finding_in(chamber, controls) == :clearing
+  run_for(edit chamber, controls, 1)
+  expect finding_in(chamber, controls) == :working
+}
+
 // Does as the console says, by one notch, and fails if that can't be done.
 fn follow(finding: Finding, edit chamber: Chamber, edit controls: Controls) {
   before = controls
@@ -90,6 +139,19 @@ test "the advice works all over the controls' ranges" {
   expect_recovery(first, each(0, 20))
 }
 
+test "following the advice from room temperature finds trails without meeting a fog" {
+  var chamber = first_chamber(:warm), controls = first_controls(:warm)
+  for _ in 0..10 * 60 {
+    finding = finding_in(chamber, controls)
+    if finding == :working { break }
+    expect finding.look == :faded
+    follow(finding, edit chamber, edit controls)
+    chamber.run_a_second(controls)
+  }
+
+  expect finding_in(chamber, controls) == :working
+}
+
 fn expect_recovery(first: Controls, minutes: Neglect) {
   var chamber = fresh_chamber(), controls = first
   run_for(edit chamber, controls, minutes)
@@ -106,15 +168,16 @@ fn expect_recovery(first: Controls, minutes: Neglect) {
   expect finding_in(chamber, controls) == :working
 }
 
-// Really waits for half an hour, and passes over any fog that has cleared after ten minutes. The
-// console needn't foresee low ice or a felt that overfills, so neither is allowed to happen.
+// Really waits for half an hour, and passes over any fog that has cleared after fifteen minutes, by
+// when the air has settled. The console needn't foresee low ice or a felt that overfills, so
+// neither is allowed to happen.
 fn waiting_ends_in_fog(take chamber: Chamber, controls: Controls) -> Bool {
   was_dripping = chamber.is_dripping
   for second in 0..30 * 60 {
     is_eased = not was_dripping and chamber.in_felt > felt_size * 3 / 4
     chamber.add_ice()
     chamber.run_a_second(if is_eased { Controls { ..controls, supply: 0 } } else { controls })
-    if second < 10 * 60 or second % 10 != 0 { continue }
+    if second < 15 * 60 or second % 10 != 0 { continue }
     if Reading(chamber, controls).condition() == :foggy { return true }
   }
 
@@ -144,9 +207,10 @@ test "waiting is safe all over the controls' ranges, with a wet, drying, dry or 
     chamber_after(8, Controls { ..well_set, supply: 0 }),
     chamber_after(25, Controls { ..well_set, supply: 0 }),
     chamber_after(10, Controls { lid: 10, plate: -10, supply: 9, volts: 160 }),
+    chamber_after(3, Controls { lid: 38, plate: -5, supply: 0, volts: 160 }),
   )
 
-  for lid in 20..=50 by 5 {
+  for lid in 10..=50 by 5 {
     for plate in -50..=-15 by 5 {
       for supply in [0, 3, 6, 10, 15] {
         for volts in [0, 20, 60, 160, 400] {
@@ -155,4 +219,25 @@ test "waiting is safe all over the controls' ranges, with a wet, drying, dry or 
       }
     }
   }
+}
+
+test "with a felt that stays wet, fog is foretold only when the beam gets to it or very near" {
+  controls = Controls {
+    lid: 5 * each(1..=9),
+    plate: -5 * each(1..=10),
+    supply: 15,
+    volts: each(0, 20, 60, 160, 600),
+  }
+
+  var chamber = fresh_chamber()
+  finding = finding_in(chamber, controls)
+  for _ in 0..20 * 60 {
+    is_wet = chamber.in_felt > felt_size * 3 / 4
+    chamber.run_a_second(Controls { ..controls, supply: if is_wet { 0 } else { 15 } })
+  }
+
+  reading = Reading(chamber, controls)
+  richest = reading.saturations[beam_start..beam_end].max() else panic("the beam has layers")
+  is_foretold = FogCause.all.any(cause => cause.when_faded == finding)
+  expect if is_foretold { richest >= reading.fog_point - 15 } else { richest < reading.fog_point }
 }

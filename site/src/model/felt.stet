@@ -18,6 +18,12 @@ pub fn vapor_at_felt(lid: Temperature, in_felt: InFelt) -> Size {
   capacity(lid) * wetness / 10_000
 }
 
+// What the felt has to hold to give this much vapor, or to give all that it can.
+pub fn in_felt_for(lid: Temperature, vapor: Size) -> InFelt {
+  wetness = min(vapor * 10_000 / capacity(lid), 10_000)
+  wetness * (wet_enough / 10_000)
+}
+
 // What a supply of this many milliliters an hour drips in a second, while the bottle lasts.
 pub fn drip(supply: Int, in_bottle: Size) -> Size {
   require 0 <= supply <= 1_000

@@ -23,6 +23,6 @@ strong { color: var(--look); }
 
 /* On a phone the sliders are below this, and mustn't jump from under a finger. */
 @media (max-width: 46rem) {
-  .diagnosis { min-height: 8.2rem; }
+  .diagnosis { min-height: 8.5rem; }
   h2 { font-size: 1rem; }
 }

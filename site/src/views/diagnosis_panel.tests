@@ -27,6 +27,7 @@ fn advice_in(tab: BrowserTab) -> Text {
 test "with no voltage, the advice from the start is to turn it up, and then to wait" {
   tab = open_warm(30, -30, 4, 0)
   expect advice_in(tab) == "Blank | Turn the clearing voltage up. | Clearing voltage | Turn up"
+  expect text_of(tab, ".diagnosis h2") == "Fog is coming: the voltage is too low"
   tab.click("60×")
   wait(3s)
   tab.click("Pause")
@@ -36,6 +37,27 @@ test "with no voltage, the advice from the start is to turn it up, and then to w
 
   tab.type("Clearing voltage", "160")
   expect text_of(tab, ".diagnosis strong") == "Give it a moment." and tab.count(css(".advice")) == 0
+}
+
+test "the logbook gives the time before the fog as faded, under the cause that was shown" {
+  tab = open_warm(30, -30, 4, 0)
+  skip(tab, 10)
+  expect text_of(tab, ".condition, .diagnosis h2") == "Foggy | The voltage is too low"
+  expect tab.texts(css(".logbook td")) == [
+    "2:04:52", "Foggy", "The voltage is too low", "5 min 8 s", "not counted",
+    "2:00:00", "Faded", "Fog is coming: the voltage is too low", "4 min 52 s", "not counted",
+  ]
+}
+
+test "the report keeps the time before the fog apart from the fog" {
+  set_time_limit(120s)
+  tab = open_warm(30, -30, 4, 0)
+  skip(tab, 5)
+  tab.type("Clearing voltage", "160")
+  skip(tab, 115)
+  expect text_of(tab, ".report .look-faded span")
+    .contains("Fog is coming: the voltage is too low | 4 min 52 s")
+  expect text_of(tab, ".report .look-foggy span").contains("The voltage is too low | 8 s")
 }
 
 test "a lid that's far too hot, or a plate that's far too cold, is marked at once" {
@@ -55,4 +77,12 @@ test "a soaking felt isn't waited for with no voltage" {
   expect text_of(tab, ".diagnosis h2") == "The felt is soaking up alcohol"
   tab.type("Clearing voltage", "0")
   expect advice_in(tab) == "Blank | Turn the clearing voltage up. | Clearing voltage | Turn up"
+}
+
+test "on a narrow phone, the sliders stay put when a fog is foretold" {
+  tab = open_warm(30, -30, 4, 160)
+  tab.resize(340, 800)
+  height = tab.bounding_box(css(".diagnosis")).height
+  tab.type("Clearing voltage", "0")
+  expect tab.bounding_box(css(".diagnosis")).height == height
 }
