@@ -22,6 +22,7 @@ The chamber is yours from two o'clock until four. It's working when you arrive, 
 
 - **Concentrated enough** is four times saturation. A field above 200 V raises that. From 8.5 times the vapor is fog, and stray ions or a dripping felt bring that down.
 - **Sensitive** means that every layer in the lamp's beam, from 1 to 3 cm, can hold a trail. Every particle crosses the beam. A patchy chamber still shows some trails, but it misses an unknown share, so neither its time nor its trails are counted.
+- **Fog is coming** is what a blank or patchy chamber is told when waiting would end in fog, along with the control to turn. That time is logged as faded. The console judges by where the air is heading now, with the felt as wet as it is or is going to get, and within 0.12 times saturation of the fog limit it warns to be safe. It doesn't foresee trouble that comes only later, from a felt that overfills or ice that runs low, though it does name a felt that's dripping already. Nor does it foresee a passing fog that clears by itself, or that a felt may dry before its fog can form.
 - The model is for practice. It has one dimension and no drafts, and its numbers are plausible but not measured. Trails stay on the screen for longer than the clock would allow, so that they can be seen at speed.
 
 ## The rules, and how they're kept
@@ -37,8 +38,9 @@ These are proved too:
 - No alcohol is made or lost, and adding ice never wastes a block.
 - The logbook's seconds, sensitive seconds and trails add up to the tally's.
 - The diagnosis agrees with whether the chamber is sensitive or foggy. It never calls a wet felt dry, asks for ice while the plate can hold its setting, or calls the voltage too high at 200 V or less, or too low at 120 V or more.
+- Waiting is never the advice when the air would settle into fog with the felt as wet as it is now. A blank or patchy chamber is then told that fog is coming, and given a control to turn.
 
-That the diagnosis names the most useful cause is only tested. From thousands of settings, a test does as the console says, and expects the trails back within half an hour. The early warnings, the spread of heat and vapor, the charts and the notebook are only tested as well. A proof says nothing of a call that panics, as on an overflow.
+That the air really settles as forecast is only tested, and so is the forecast for a felt that's getting wetter or is dripping: from thousands of settings, a test waits when it's told to, and expects no lasting fog. That fog isn't foretold needlessly, and that the diagnosis names the most useful cause, are only tested too. From thousands of settings, a test does as the console says, and expects the trails back within half an hour. The early warnings, the spread of heat and vapor, the charts and the notebook are only tested as well. A proof says nothing of a call that panics, as on an overflow.
 
 ## The code
 
