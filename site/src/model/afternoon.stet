@@ -52,7 +52,11 @@ pub fn Afternoon.new(number: AfternoonNumber, start: Start) -> Afternoon {
 
 pub fn Afternoon.is_over(self) -> Bool { @tally.seconds == length }
 
-pub fn Afternoon.reading(self) -> Reading { Reading(@chamber, @controls) }
+pub fn Afternoon.reading(self) -> Reading {
+  claim result.is_of(@chamber, @controls)
+
+  Reading(@chamber, @controls)
+}
 
 pub fn Afternoon.finding(self) -> Finding { diagnose(@chamber, @controls, @reading().condition()) }
 

@@ -20,11 +20,30 @@ pub type Reading {
 }
   claim @trail_point >= condensing_point
 
+// The limits are written out, so that a slip in the code's constants can't hide in the claims.
+pub spec fn Reading.is_of(self, chamber: Chamber, controls: Controls) -> Bool {
+  @trail_point == 400 + max(controls.volts - 200, 0)
+    and @fog_point == max(850 - chamber.stray_ions - chamber.spray, 400)
+    and every layer: Layer {
+      @saturations[layer]
+        == chamber.air.vapor[layer] * 100 / capacity(chamber.air.temperatures[layer])
+    }
+}
+
 pub fn Reading.new(chamber: Chamber, controls: Controls) -> Reading {
+  claim result.is_of(chamber, controls)
+
   // A layer is ready only if it holds at least four times the vapor that would saturate it.
   claim every layer: Layer {
     if result.state(layer) == :ready {
       chamber.air.vapor[layer] >= 4 * capacity(chamber.air.temperatures[layer])
+    }
+  }
+
+  // However clean the air is, a layer that holds eight and a half times that is fog.
+  claim every layer: Layer {
+    if 2 * chamber.air.vapor[layer] >= 17 * capacity(chamber.air.temperatures[layer]) {
+      result.state(layer) == :fog
     }
   }
 
@@ -34,6 +53,10 @@ pub fn Reading.new(chamber: Chamber, controls: Controls) -> Reading {
 }
 
 pub fn Reading.state(self, layer: Layer) -> LayerState {
+  claim (result == :ready) == (@trail_point <= @saturations[layer] < @fog_point)
+  claim (result == :fog) == (@saturations[layer] >= @fog_point)
+  claim (result == :swept) == (400 <= @saturations[layer] < min(@trail_point, @fog_point))
+
   saturation = @saturations[layer]
   if saturation >= @fog_point { return :fog }
   if saturation >= @trail_point { return :ready }
@@ -51,6 +74,10 @@ pub fn Reading.condition(self) -> Condition {
     every layer: Layer { @state(layer) != :ready }
   }
 
+  claim if result == :patchy {
+    any layer: Layer { @state(layer) == :ready }
+  }
+
   states = @states()
   beam = states[beam_start..beam_end]
   if beam.has(:fog) { return :foggy }
@@ -61,8 +88,16 @@ pub fn Reading.condition(self) -> Condition {
 // The layers from `bottom` up to, but not including, `top`.
 pub data Band { bottom: Int, top: Int }
 
+spec fn covers(bands: [Band], layer: Int) -> Bool {
+  any band in bands { band.bottom <= layer < band.top }
+}
+
 // Each unbroken run of layers that are in this state, from the plate up.
 pub fn Reading.bands(self, state: LayerState) -> List<Band> {
+  claim every layer: Layer { covers(result, layer) == (@state(layer) == state) }
+  claim every band in result { 0 <= band.bottom < band.top <= layer_count }
+  claim every index in 1..result.size { result[index - 1].top < result[index].bottom }
+
   var bands = List<Band>()
   for layer in 0..layer_count {
     if @state(layer) != state { continue }
