@@ -36,8 +36,13 @@ pub type Afternoon {
   // The logbook accounts for every second, and agrees with the tally.
   claim @logbook.seconds() == @tally.seconds and @logbook.trails() == @tally.trails
   claim @logbook.sensitive_seconds() == @tally.sensitive_seconds
+  // Nothing that's done in an afternoon, by any method that's added later, can make it another.
+  claim every method { @number == old @number and @start == old @start }
 
 pub fn Afternoon.new(number: AfternoonNumber, start: Start) -> Afternoon {
+  claim result.number == number and result.start == start and result.tally.seconds == 0
+  claim result.chamber.cooler.spare_blocks == 2
+
   Afternoon {
     number,
     start,
@@ -61,13 +66,13 @@ pub fn Afternoon.reading(self) -> Reading {
 pub fn Afternoon.finding(self) -> Finding { diagnose(@chamber, @controls, @reading().condition()) }
 
 pub fn Afternoon.turn(edit self, knob: Knob, to: Int) {
-  claim identical(self, Afternoon { ..old self, controls: @controls })
+  claim identical(self, Afternoon { ..old self, controls: (old @controls).turned(knob, to) })
 
   @controls.turn(knob, to)
 }
 
 pub fn Afternoon.add_ice(edit self) {
-  claim identical(self, Afternoon { ..old self, chamber: @chamber })
+  claim identical(self, Afternoon { ..old self, chamber: (old @chamber).with_ice_added() })
 
   @chamber.add_ice()
 }
@@ -77,6 +82,7 @@ pub fn Afternoon.run_a_second(edit self) -> List<Particle> {
   require not @is_over()
   claim result == arrivals(@number, old @tally.seconds)
   claim @number == old @number and @tally.seconds == old @tally.seconds + 1
+  claim @controls == old @controls and @chamber.follows(old @chamber, @controls)
   claim if @reading().condition() == :sensitive {
     @tally.sensitive_seconds == old @tally.sensitive_seconds + 1
       and @tally.trails == old @tally.trails + result.size

@@ -1,6 +1,6 @@
 // The whole apparatus, and how one second changes it.
 import ./air { Air }
-import ./alcohol { Temperature, degree, room_temperature }
+import ./alcohol { Temperature, degree, milliliter, room_temperature }
 import ./controls { Controls }
 import ./cooler { Cooler }
 import ./felt { InFelt, bottle_size, drip, felt_size, vapor_at_felt }
@@ -70,9 +70,35 @@ pub fn Chamber.plate_goal(self, controls: Controls) -> Temperature {
   max(controls.plate * degree, @cooler.reach())
 }
 
-pub fn Chamber.add_ice(edit self) { @cooler.add_block() }
+pub spec fn Chamber.with_ice_added(self) -> Chamber {
+  Chamber { ..self, cooler: @cooler.with_block_added() }
+}
+
+pub fn Chamber.add_ice(edit self) {
+  claim identical(self, (old self).with_ice_added())
+
+  @cooler.add_block()
+}
+
+// Each control acts on its own part of the apparatus, and no ice or alcohol comes back.
+pub spec fn Chamber.follows(self, earlier: Chamber, controls: Controls) -> Bool {
+  has_neared(earlier.plate, @plate, max(controls.plate * degree, earlier.cooler.reach()))
+    and has_neared(earlier.lid, @lid, controls.lid * degree)
+    and has_neared(earlier.stray_ions, @stray_ions, ions_left_by(controls.volts))
+    and has_neared(earlier.spray, @spray, if @is_dripping { thickest_haze } else { 0 })
+    and @in_bottle == max(earlier.in_bottle - controls.supply * milliliter / 3600, 0)
+    and (not @is_dripping or @in_felt == felt_size)
+    and @cooler.ice <= earlier.cooler.ice
+    and @cooler.spare_blocks == earlier.cooler.spare_blocks
+}
+
+spec fn has_neared(earlier: Int, now: Int, goal: Int) -> Bool {
+  now == goal or earlier < now < goal or goal < now < earlier
+}
 
 pub fn Chamber.run_a_second(edit self, controls: Controls) {
+  claim @follows(old self, controls)
+
   @plate = approach(@plate, @plate_goal(controls), 45)
   @lid = approach(@lid, controls.lid * degree, 30)
   @cooler.absorb_heat(@plate, @lid)
@@ -100,6 +126,7 @@ fn Chamber.move_alcohol(edit self, controls: Controls) {
 fn approach(now: Int, goal: Int, seconds: Int) -> Int {
   require seconds >= 1
   claim min(now, goal) <= result <= max(now, goal)
+  claim has_neared(now, result, goal)
 
   step = (goal - now).abs().ceil_div(seconds)
   if goal > now { now + step } else { now - step }

@@ -26,7 +26,17 @@ pub fn Controls.setting(self, knob: Knob) -> Int {
 }
 
 // A knob that's turned too far stops at the end of its range.
+pub spec fn Controls.turned(self, knob: Knob, to: Int) -> Controls {
+  match knob {
+    :lid => Controls { ..self, lid: to.clamp(5, 50) }
+    :plate => Controls { ..self, plate: to.clamp(-50, -5) }
+    :supply => Controls { ..self, supply: to.clamp(0, 15) }
+    :voltage => Controls { ..self, volts: to.clamp(0, 600) }
+  }
+}
+
 pub fn Controls.turn(edit self, knob: Knob, to: Int) {
+  claim self == (old self).turned(knob, to)
   claim @setting(knob) == to.clamp(knob.low, knob.high)
   claim every other: Knob { other == knob or @setting(other) == old @setting(other) }
 

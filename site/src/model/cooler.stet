@@ -29,7 +29,13 @@ pub fn Cooler.absorb_heat(edit self, plate: Temperature, lid: Temperature) {
 pub fn Cooler.can_add_block(self) -> Bool { @spare_blocks > 0 and @ice + block <= tray_size }
 
 // A block that doesn't fit stays a spare, so that asking twice wastes nothing.
+pub spec fn Cooler.with_block_added(self) -> Cooler {
+  if @spare_blocks == 0 or @ice > tray_size - block { return self }
+  Cooler { ice: @ice + block, spare_blocks: @spare_blocks - 1 }
+}
+
 pub fn Cooler.add_block(edit self) {
+  claim self == (old self).with_block_added()
   claim @ice + @spare_blocks * block == old @ice + old @spare_blocks * block
   claim (@ice == old @ice + block) == old @can_add_block()
 
