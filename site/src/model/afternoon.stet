@@ -18,6 +18,15 @@ pub const sample_seconds = 30
 
 pub data Sample { second: Int, ready: List<Band>, fog: List<Band>, estimate: Estimate? }
 
+fn Sample.new(reading: Reading, tally: Tally) -> Sample {
+  Sample {
+    second: tally.seconds,
+    ready: reading.bands(:ready),
+    fog: reading.bands(:fog),
+    estimate: tally.estimate(),
+  }
+}
+
 pub type Afternoon {
   pub readonly number: AfternoonNumber,
   pub readonly start: Start,
@@ -36,6 +45,12 @@ pub type Afternoon {
   // The logbook accounts for every second, and agrees with the tally.
   claim @logbook.seconds() == @tally.seconds and @logbook.trails() == @tally.trails
   claim @logbook.sensitive_seconds() == @tally.sensitive_seconds
+  // The timeline has a sample for each half minute, and no figure until there's sensitive time.
+  claim @samples.size == @tally.seconds / sample_seconds
+  claim every index, sample in @samples { sample.second == (index + 1) * sample_seconds }
+  claim if @tally.sensitive_seconds == 0 {
+    every sample in @samples { sample.estimate is none }
+  }
   // Nothing that's done in an afternoon, by any method that's added later, can make it another.
   claim every method { @number == old @number and @start == old @start }
 
@@ -83,6 +98,7 @@ pub fn Afternoon.run_a_second(edit self) -> List<Particle> {
   claim result == arrivals(@number, old @tally.seconds)
   claim @number == old @number and @tally.seconds == old @tally.seconds + 1
   claim @controls == old @controls and @chamber.follows(old @chamber, @controls)
+  claim @has_kept_samples(old @samples)
   claim if @reading().condition() == :sensitive {
     @tally.sensitive_seconds == old @tally.sensitive_seconds + 1
       and @tally.trails == old @tally.trails + result.size
@@ -91,19 +107,17 @@ pub fn Afternoon.run_a_second(edit self) -> List<Particle> {
   }
 
   @chamber.run_a_second(@controls)
-  particles = @record_second(@finding())
-  if @tally.seconds % sample_seconds == 0 { @samples.push(@sample()) }
-  particles
+  @record_second(@finding())
 }
 
-fn Afternoon.sample(self) -> Sample {
-  reading = @reading()
-  Sample {
-    second: @tally.seconds,
-    ready: reading.bands(:ready),
-    fog: reading.bands(:fog),
-    estimate: @tally.estimate(),
-  }
+// A sample is what the console shows at that moment, and is never changed afterward.
+spec fn Afternoon.has_kept_samples(self, earlier: [Sample]) -> Bool {
+  if @tally.seconds % sample_seconds != 0 { return @samples == earlier }
+  latest = @samples.last() else return false
+  @samples == earlier + [latest]
+    and latest.estimate == @tally.estimate()
+    and latest.ready == @reading().bands(:ready)
+    and latest.fog == @reading().bands(:fog)
 }
 
 fn Afternoon.record_second(edit self, finding: Finding) -> List<Particle> {
@@ -113,9 +127,11 @@ fn Afternoon.record_second(edit self, finding: Finding) -> List<Particle> {
     ..old self,
     tally: @tally,
     logbook: @logbook,
+    samples: @samples,
     arrived: @arrived,
   })
 
+  claim @has_kept_samples(old @samples)
   claim @tally.seconds == old @tally.seconds + 1
   claim @tally.sensitive_seconds
     == old @tally.sensitive_seconds + if finding == :working { 1 } else { 0 }
@@ -132,6 +148,10 @@ fn Afternoon.record_second(edit self, finding: Finding) -> List<Particle> {
   }
 
   @arrived += particles.size
+  if @tally.seconds % sample_seconds == 0 {
+    @samples.push(Sample(Reading(@chamber, @controls), @tally))
+  }
+
   particles
 }
 

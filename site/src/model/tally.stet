@@ -69,6 +69,12 @@ pub fn Tally.estimate(self) -> Estimate? {
 
 // This is rounded down, so that 100 means that not a second was lost.
 pub fn Tally.sensitive_percent(self) -> Int {
+  claim if @seconds > 0 {
+    result * @seconds <= 100 * @sensitive_seconds < (result + 1) * @seconds
+  }
+
+  claim (result == 100) == (0 < @seconds and @sensitive_seconds == @seconds)
+
   if @seconds == 0 { 0 } else { @sensitive_seconds * 100 / @seconds }
 }
 
