@@ -40,7 +40,7 @@ pub type Afternoon {
 }
   claim @tally.seconds <= length
   // Nothing but the afternoon's number and the time decides how many particles have come.
-  claim @arrived == range_list(0, @tally.seconds).sum(second => arrivals(@number, second).size)
+  claim @arrived == arrived_by(@number, @tally.seconds)
   claim @tally.trails <= @arrived
   // The logbook accounts for every second, and agrees with the tally.
   claim @logbook.seconds() == @tally.seconds and @logbook.trails() == @tally.trails
@@ -53,6 +53,10 @@ pub type Afternoon {
   }
   // Nothing that's done in an afternoon, by any method that's added later, can make it another.
   claim every method { @number == old @number and @start == old @start }
+
+spec fn arrived_by(number: AfternoonNumber, seconds: Size) -> Int {
+  range_list(0, seconds).sum(second => arrivals(number, second).size)
+}
 
 pub fn Afternoon.new(number: AfternoonNumber, start: Start) -> Afternoon {
   claim result.number == number and result.start == start and result.tally.seconds == 0
@@ -98,7 +102,7 @@ pub fn Afternoon.run_a_second(edit self) -> List<Particle> {
   claim result == arrivals(@number, old @tally.seconds)
   claim @number == old @number and @tally.seconds == old @tally.seconds + 1
   claim @controls == old @controls and @chamber.follows(old @chamber, @controls)
-  claim @has_kept_samples(old @samples)
+  claim @has_kept_samples(old @samples) and @logbook.has_logged(@finding(), old @logbook)
   claim if @reading().condition() == :sensitive {
     @tally.sensitive_seconds == old @tally.sensitive_seconds + 1
       and @tally.trails == old @tally.trails + result.size
@@ -131,7 +135,7 @@ fn Afternoon.record_second(edit self, finding: Finding) -> List<Particle> {
     arrived: @arrived,
   })
 
-  claim @has_kept_samples(old @samples)
+  claim @has_kept_samples(old @samples) and @logbook.has_logged(finding, old @logbook)
   claim @tally.seconds == old @tally.seconds + 1
   claim @tally.sensitive_seconds
     == old @tally.sensitive_seconds + if finding == :working { 1 } else { 0 }
@@ -139,6 +143,9 @@ fn Afternoon.record_second(edit self, finding: Finding) -> List<Particle> {
 
   second = @tally.seconds
   particles = arrivals(@number, second)
+
+  // This step keeps the proof quick.
+  prove arrived_by(@number, second + 1) == @arrived + particles.size
   if finding == :working {
     @tally.add_sensitive_second(particles.size)
     @logbook.add_second(second, finding, particles.size)
