@@ -2,7 +2,7 @@
 // records.
 import ./chamber { Chamber }
 import ./controls { Controls, Knob }
-import ./diagnosis { diagnose }
+import ./diagnosis { diagnose, is_sound }
 import ./findings { Finding }
 import ./logbook { Logbook }
 import ./particles { AfternoonNumber, Particle, arrivals }
@@ -82,7 +82,11 @@ pub fn Afternoon.reading(self) -> Reading {
   Reading(@chamber, @controls)
 }
 
-pub fn Afternoon.finding(self) -> Finding { diagnose(@chamber, @controls, @reading().condition()) }
+pub fn Afternoon.finding(self) -> Finding {
+  claim is_sound(result, @chamber, @controls, @reading().condition())
+
+  diagnose(@chamber, @controls, @reading().condition())
+}
 
 pub fn Afternoon.turn(edit self, knob: Knob, to: Int) {
   claim identical(self, Afternoon { ..old self, controls: (old @controls).turned(knob, to) })

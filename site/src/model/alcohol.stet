@@ -36,3 +36,9 @@ pub fn capacity(temperature: Temperature) -> Int {
 pub fn saturation(vapor: Int, temperature: Temperature) -> Int {
   vapor * 100 / capacity(temperature)
 }
+
+// From −5 °C up, air holds at least a third of what it does at 5 °C.
+pub proof fn mild_air_holds_a_third(temperature: Temperature) {
+  require temperature >= -5 * degree
+  claim 3 * capacity(temperature) >= capacity(5 * degree)
+}

@@ -2,7 +2,7 @@
 //
 // The air lags minutes behind the controls, so a cause is found by asking where the air is heading,
 // and where it would head if one thing were put right.
-import ./air { Air, settled_flow, vapor_for_flow }
+import ./air { Air, Layer, settled_flow, vapor_for_flow }
 import ./alcohol { Temperature, degree }
 import ./chamber {
   Chamber, clean_fog_point, condensing_point, gentle_volts, ions_left_by, trail_point,
@@ -24,10 +24,7 @@ const patience = 180
 const ample_volts = 120
 
 pub fn diagnose(chamber: Chamber, controls: Controls, condition: Condition) -> Finding {
-  claim (result.look == :sensitive) == (condition == :sensitive)
-  claim (result.look == :foggy) == (condition == :foggy)
-  claim is_fair(result, chamber, controls)
-  claim if result.remedy == :wait { not is_heading_for_fog(chamber, controls) }
+  claim is_sound(result, chamber, controls, condition)
   claim if result.look == :faded and is_heading_for_fog(chamber, controls) {
     any cause: FogCause { result == cause.when_faded }
   }
@@ -37,6 +34,46 @@ pub fn diagnose(chamber: Chamber, controls: Controls, condition: Condition) -> F
     :foggy => why_foggy(chamber, controls)
     :patchy | :blank => why_faded(chamber, controls)
   }
+}
+
+// What the club can rely on, whatever the console says.
+pub spec fn is_sound(
+  finding: Finding,
+  chamber: Chamber,
+  controls: Controls,
+  condition: Condition,
+) -> Bool {
+  (finding.look == :sensitive) == (condition == :sensitive)
+    and (finding.look == :foggy) == (condition == :foggy)
+    and is_fair(finding, chamber, controls)
+    and is_worth_doing(finding, chamber, controls)
+    and (finding.look != :faded
+      or not is_heading_for_fog(chamber, controls)
+      or foretells_fog(finding))
+}
+
+// This goes by the advice, and not by the finding's name, so it covers the table of findings too.
+spec fn is_worth_doing(finding: Finding, chamber: Chamber, controls: Controls) -> Bool {
+  is_plate_held = chamber.cooler.reach() <= controls.plate * degree
+  match finding.remedy {
+    :wait => not is_heading_for_fog(chamber, controls)
+    :add_ice => not is_plate_held and chamber.with_ice_added().cooler.ice > chamber.cooler.ice
+    :turn_up(:supply) =>
+      controls.supply < 15 and chamber.in_bottle > 0 and chamber.in_felt < wet_enough
+    :turn_down(:supply) => controls.supply > 0 and chamber.is_dripping
+    :turn_up(:voltage) => controls.volts < 120
+    :turn_down(:voltage) => controls.volts > 200
+    :turn_up(:lid) => controls.lid < 50
+    :turn_down(:lid) => controls.lid > 5
+    :turn_up(:plate) => controls.plate < -5
+    :turn_down(:plate) => controls.plate > -50
+    :nothing =>
+      finding.look == :sensitive or chamber.in_bottle == 0 or chamber.cooler.spare_blocks == 0
+  }
+}
+
+spec fn foretells_fog(finding: Finding) -> Bool {
+  finding.title.starts_with("Fog is coming") and finding.remedy is :turn_up(_) | :turn_down(_)
 }
 
 // The club is never sent after a felt, a tray or a voltage that's in good order.
@@ -92,6 +129,24 @@ fn Outlook.stays_below(self, limit: Int) -> Bool {
 
 fn Outlook.is_clear(self) -> Bool { @stays_below(clean_fog_point - ions_left_by(@volts)) }
 
+// The lid can always be turned down when that's the advice, since at its coolest, and over the
+// mildest plate, it can't make a fog.
+proof fn mildest_settings_are_clear(outlook: Outlook) {
+  require outlook.lid == 5 * degree, outlook.plate >= -5 * degree
+  claim outlook.is_clear()
+
+  prove every layer: Layer { outlook.air().saturation(layer) <= 300 } by {
+    alcohol.mild_air_holds_a_third(outlook.air().temperatures[layer])
+  }
+}
+
+// The same goes for the plate, since at its coldest, under the warmest lid, it gives vapor enough.
+proof fn widest_settings_have_trails(outlook: Outlook) {
+  require outlook.lid == 50 * degree, outlook.plate == -50 * degree
+  require outlook.in_felt >= wet_enough, outlook.volts <= gentle_volts
+  claim outlook.has_trails()
+}
+
 // A fog has the same causes whether it has come or is still on its way.
 table FogCause | when_foggy: Finding | when_faded: Finding {
   spray        | :dripping           | :dripping_ahead
@@ -101,6 +156,10 @@ table FogCause | when_foggy: Finding | when_faded: Finding {
 }
 
 fn Outlook.fog_cause(self, controls: Controls) -> FogCause? {
+  proved require @lid == controls.lid * degree and @plate >= controls.plate * degree
+  claim if result == :lid { controls.lid > 5 }
+
+  proof if controls.lid == 5 and controls.plate == -5 { mildest_settings_are_clear(self) }
   if @is_clear() { return none }
   if Outlook { ..self, volts: max(@volts, ample_volts) }.is_clear() { return :ions }
   if is_set_cold(controls) { :plate } else { :lid }
@@ -137,6 +196,7 @@ fn wettest_felt(chamber: Chamber, now: Outlook, arriving: Size) -> InFelt {
 
 fn why_faded(chamber: Chamber, controls: Controls) -> Finding {
   claim result.look == :faded and is_fair(result, chamber, controls)
+  claim is_worth_doing(result, chamber, controls)
 
   if coming_fog(chamber, controls) is some(cause) { return cause.when_faded }
   now = Outlook(chamber, controls)
@@ -154,6 +214,7 @@ fn why_faded(chamber: Chamber, controls: Controls) -> Finding {
   if iced.has_trails() { return ice_finding(chamber) }
 
   mended = Outlook { ..wet, plate: iced.plate, volts: gentle.volts }
+  proof if controls.lid == 50 and controls.plate == -50 { widest_settings_have_trails(mended) }
   if not mended.has_trails() {
     return if is_set_cold(controls) { :cool_lid } else { :warm_plate }
   }
@@ -178,6 +239,7 @@ fn ice_finding(chamber: Chamber) -> Finding {
 
 fn why_foggy(chamber: Chamber, controls: Controls) -> Finding {
   claim result.look == :foggy and is_fair(result, chamber, controls)
+  claim is_worth_doing(result, chamber, controls)
 
   if chamber.is_dripping and controls.supply > 0 { return :dripping }
   Outlook(chamber, controls).fog_cause(controls)?.when_foggy else :clearing
