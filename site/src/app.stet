@@ -1,5 +1,7 @@
 // A console over a simulated cloud chamber.
 import widgets/tooltips { Tooltips }
+import ./model/afternoon { Afternoon }
+import ./model/sightings
 import ./session
 import ./views/chamber_view { ChamberView }
 import ./views/controls_panel { ControlsPanel }
@@ -13,6 +15,9 @@ import ./views/report { Report }
 import ./views/setup { Setup }
 import ./views/time_bar { TimeBar }
 import ./views/timeline { Timeline }
+
+// The page has no other way to run the afternoon, so no particle can pass without its sighting.
+claim never uses Afternoon.run_a_second except [sightings.watch_a_second, sightings.skip]
 
 view Page() {
   <div class="console dark">

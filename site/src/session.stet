@@ -1,10 +1,10 @@
 // The afternoon that's on the page, and the clock that runs it.
 import browser
 import router
-import ./model/afternoon { Afternoon, length }
+import ./model/afternoon { Afternoon }
 import ./model/controls { Knob }
-import ./model/particles { AfternoonNumber, Particle }
-import ./model/sightings { Sighting, grow_older }
+import ./model/particles { AfternoonNumber }
+import ./model/sightings { Sighting, grow_older, skip, watch_a_second }
 import ./model/starts { Start }
 import ./notebook
 
@@ -62,33 +62,16 @@ pub fn run_at(chosen: Speed) {
   @is_paused = false
 }
 
-// Only the particles of the last few seconds are left to see.
 pub fn skip_ahead() {
-  seconds = min(skip_minutes * 60, length - @afternoon.tally.seconds)
-  @sightings.clear()
-  for seconds_to_go in reverse 0..seconds {
-    for particle in run_a_second() {
-      progress = F64(seconds_to_go + 1) / 20.0
-      if progress < 1.0 { @sightings.push(Sighting(particle, @reading, progress)) }
-    }
-  }
+  if @is_over { return }
+  @sightings = skip(edit @afternoon, skip_minutes * 60)
+  report_if_over()
 }
 
-fn watch_a_second() {
-  for particle in run_a_second() {
-    real_delay = F64(particle.delay) / 1000.0 / F64(@speed.factor)
-    @sightings.push(Sighting(particle, @reading, -real_delay / @speed.trail_seconds))
-  }
-}
-
-fn run_a_second() -> List<Particle> {
-  particles = @afternoon.run_a_second()
-  if @afternoon.is_over() {
-    @sheet = :report
-    notebook.note(@afternoon)
-  }
-
-  particles
+fn report_if_over() {
+  if not @is_over { return }
+  @sheet = :report
+  notebook.note(@afternoon)
 }
 
 task keep_time {
@@ -107,7 +90,8 @@ task keep_time {
     seconds_owed += real_seconds * F64(@speed.factor)
     while seconds_owed >= 1.0 and not @is_over {
       seconds_owed -= 1.0
-      watch_a_second()
+      watch_a_second(edit @afternoon, edit @sightings, @speed.trail_seconds * F64(@speed.factor))
+      report_if_over()
     }
   }
 }

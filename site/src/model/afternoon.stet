@@ -54,7 +54,7 @@ pub type Afternoon {
   // Nothing that's done in an afternoon, by any method that's added later, can make it another.
   claim every method { @number == old @number and @start == old @start }
 
-spec fn arrived_by(number: AfternoonNumber, seconds: Size) -> Int {
+pub spec fn arrived_by(number: AfternoonNumber, seconds: Size) -> Int {
   range_list(0, seconds).sum(second => arrivals(number, second).size)
 }
 

@@ -22,7 +22,9 @@ pub data Particle {
 pub fn true_rate(number: AfternoonNumber) -> Int { random.new(number).between(24, 48) }
 
 pub fn arrivals(number: AfternoonNumber, second: Int) -> List<Particle> {
-  claim every particle in result { particle.crossing.is_in_beam() }
+  claim every particle in result {
+    particle.crossing.is_in_beam() and 0 <= particle.delay < 1000
+  }
 
   mean_gap = 60.0 / F64(true_rate(number))
   var rng = random.stream(number, second + 1)
@@ -36,7 +38,7 @@ pub fn arrivals(number: AfternoonNumber, second: Int) -> List<Particle> {
 }
 
 fn invent(edit rng: Rng, delay: Int) -> Particle {
-  claim result.crossing.is_in_beam()
+  claim result.crossing.is_in_beam() and result.delay == delay
 
   kind: Kind = match rng.below(10) {
     0..=1 => :alpha

@@ -1,5 +1,6 @@
 // The particles that passed a moment ago, and whose trails are still in the air.
-import ./particles { Particle }
+import ./afternoon { Afternoon, arrived_by, length }
+import ./particles { Particle, arrivals }
 import ./reading { Reading }
 import ./space { Point }
 import ./trails { Age, Trail, condense, lifetime }
@@ -7,15 +8,103 @@ import ./trails { Age, Trail, condense, lifetime }
 // `progress` runs from 0 to 1 over a trail's life, and is negative until the particle is due.
 pub data Sighting { crossing: Point, trail: Trail?, progress: F64 }
 
-pub fn Sighting.new(particle: Particle, reading: Reading, progress: F64) -> Sighting {
-  claim result.trail == condense(particle, reading)
+spec fn Sighting.is_of(self, particle: Particle, reading: Reading) -> Bool {
+  @crossing == particle.crossing and @trail == condense(particle, reading)
+}
+
+fn Sighting.new(particle: Particle, reading: Reading, progress: F64) -> Sighting {
+  claim result.is_of(particle, reading) and identical(result.progress, progress)
 
   Sighting { crossing: particle.crossing, trail: condense(particle, reading), progress }
 }
 
 pub fn Sighting.age(self) -> Age { (@progress * F64(lifetime)).to_int_clamped(0, lifetime) }
 
+// Runs the afternoon for a second, and adds a sighting of each particle that passes. A trail stays
+// on the screen for `trail_life` of the afternoon's seconds.
+pub fn watch_a_second(edit afternoon: Afternoon, edit sightings: List<Sighting>, trail_life: F64) {
+  require not afternoon.is_over(), 1.0 <= trail_life <= 1000.0
+  spec particles = arrivals((old afternoon).number, (old afternoon).tally.seconds)
+  spec earlier = (old sightings).size
+  claim afternoon.tally.seconds == old afternoon.tally.seconds + 1
+  claim afternoon.number == old afternoon.number
+  claim sightings.size == earlier + particles.size
+    and identical(sightings[..earlier], old sightings)
+  claim every index, particle in particles {
+    sighting = sightings[earlier + index]
+    sighting.is_of(particle, afternoon.reading()) and -1.0 <= sighting.progress <= 0.0
+  }
+
+  // No trail is counted that isn't there to be seen.
+  claim afternoon.tally.trails - old afternoon.tally.trails
+    <= sightings[earlier..].count(sighting => sighting.trail is not none)
+
+  passed = afternoon.run_a_second()
+  reading = afternoon.reading()
+  for done, particle in passed {
+    invariant sightings.size == earlier + done and identical(sightings[..earlier], old sightings)
+    invariant every index in 0..done { sightings[earlier + index].is_of(passed[index], reading) }
+    invariant every index in 0..done { -1.0 <= sightings[earlier + index].progress <= 0.0 }
+
+    sightings.push(Sighting(particle, reading, first_progress(particle.delay, trail_life)))
+  }
+
+  prove if reading.condition() == :sensitive {
+    every sighting in sightings[earlier..] { sighting.trail is not none }
+  }
+}
+
+// A particle that comes late in its second has that much longer to wait.
+fn first_progress(delay: Int, trail_life: F64) -> F64 {
+  require 0 <= delay < 1000, 1.0 <= trail_life <= 1000.0
+  claim -1.0 <= result <= 0.0
+
+  -F64(delay) / 1000.0 / trail_life
+}
+
+// In a skip, a trail lasts for this many of the afternoon's seconds.
+const skipped_trail_life = 20
+
+// Runs the afternoon on, and returns the particles of the last few seconds, which are left to see.
+pub fn skip(edit afternoon: Afternoon, seconds: Size) -> List<Sighting> {
+  claim afternoon.tally.seconds == min(old afternoon.tally.seconds + seconds, length)
+  claim afternoon.number == old afternoon.number
+
+  // Each particle of the last 19 seconds has a sighting.
+  claim result.size
+    == afternoon.arrived
+      - arrived_by(afternoon.number, max(afternoon.tally.seconds - 19, old afternoon.tally.seconds))
+
+  var sightings = List<Sighting>()
+  end = min(afternoon.tally.seconds + seconds, length)
+  for second in afternoon.tally.seconds..end {
+    invariant afternoon.tally.seconds == second and afternoon.number == old afternoon.number
+    invariant sightings.size
+      == afternoon.arrived
+        - arrived_by(afternoon.number, min(second, max(end - 19, old afternoon.tally.seconds)))
+
+    particles = afternoon.run_a_second()
+    age = end - second
+    if age >= skipped_trail_life { continue }
+    reading = afternoon.reading()
+    progress = F64(age) / F64(skipped_trail_life)
+    for particle in particles { sightings.push(Sighting(particle, reading, progress)) }
+  }
+
+  sightings
+}
+
 pub fn grow_older(edit sightings: List<Sighting>, by: F64) {
+  // A sighting stays until its life is over.
+  claim every sighting in old sightings {
+    older = Sighting { ..sighting, progress: sighting.progress + by }
+    if older.progress < 1.0 {
+      any kept in sightings { identical(kept, older) }
+    }
+  }
+
+  claim every sighting in sightings { sighting.progress < 1.0 }
+
   for edit sighting in sightings { sighting.progress += by }
   sightings.retain(sighting => sighting.progress < 1.0)
 }

@@ -6,6 +6,7 @@ import ./space { Point }
 import ./tracks { ions_of }
 
 pub type Trail { pub readonly kind: Kind, droplets: List<Point> }
+  claim not @droplets.is_empty()
 
 // A trail's age runs from 0, when it forms, to this, when it has gone.
 pub const lifetime = 1_000
@@ -24,6 +25,8 @@ pub fn condense(particle: Particle, reading: Reading) -> Trail? {
     trail.droplets == ions_of(particle).filter(ion => can_hold_droplet(reading, ion))
   }
 
+  claim (result is none) == every ion in ions_of(particle) { not can_hold_droplet(reading, ion) }
+
   // A sensitive chamber misses nothing, and a blank one shows nothing.
   claim if reading.condition() == :sensitive and particle.crossing.is_in_beam() {
     result is not none
@@ -40,6 +43,16 @@ pub fn condense(particle: Particle, reading: Reading) -> Trail? {
 pub fn Trail.droplets_at(self, age: Age, reading: Reading) -> List<Point> {
   claim every droplet in result { can_hold_droplet(reading, droplet) }
 
+  // No other droplet is left out, so a new trail shows all that has condensed.
+  claim every index, droplet in @droplets {
+    moved = drift(droplet, index, age)
+    if can_hold_droplet(reading, moved) { result.has(moved) }
+  }
+
+  claim if age == 0 {
+    result == @droplets.filter(droplet => can_hold_droplet(reading, droplet))
+  }
+
   var droplets = List<Point>()
   for index, droplet in @droplets {
     moved = drift(droplet, index, age)
@@ -51,6 +64,12 @@ pub fn Trail.droplets_at(self, age: Age, reading: Reading) -> List<Point> {
 
 // The remainders give each droplet a pace and a direction of its own.
 fn drift(droplet: Point, index: Int, age: Age) -> Point {
+  proved require index >= 0
+  claim if age == 0 { result == droplet }
+
+  // A droplet never rises, and sinks by 6 mm at the most.
+  claim droplet.up - 60 <= result.up <= droplet.up
+
   Point {
     across: droplet.across + (index * index % 23 - 5) * age / lifetime,
     back: droplet.back + (index * index % 19 - 9) * age / lifetime,

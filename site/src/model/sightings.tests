@@ -1,0 +1,49 @@
+import ./particles { AfternoonNumber, Kind }
+import ./starts { Start }
+
+test "particles of every kind are seen, each from the moment that it's due" {
+  var afternoon = Afternoon(417, :running), kinds = Set<Kind>()
+  for second in 0..60 {
+    var sightings = List<Sighting>()
+    watch_a_second(edit afternoon, edit sightings, 4.0)
+    for index, particle in arrivals(417, second) {
+      expect sightings[index].trail?.kind == particle.kind
+      expect sightings[index].progress.is_near(-F64(particle.delay) / 4000.0, 1e-9)
+      kinds.add(particle.kind)
+    }
+  }
+
+  expect kinds.size == Kind.all.size
+}
+
+test "a skip ends where watching would have, and leaves the same trails in the air" (
+  number: AfternoonNumber,
+  start: Start,
+  seconds: u8,
+) {
+  var skipped = Afternoon(number, start), watched = Afternoon(number, start)
+  left = skip(edit skipped, seconds)
+
+  var sightings = List<Sighting>(), ages = List<Int>()
+  for age in reverse 1..=Int(seconds) {
+    watch_a_second(edit watched, edit sightings, 20.0)
+    if age >= 20 { sightings.clear() }
+    while ages.size < sightings.size { ages.push(age) }
+  }
+
+  expect skipped == watched
+  expect left.map(it => (it.crossing, it.trail)) == sightings.map(it => (it.crossing, it.trail))
+  expect left.map(it => it.progress) == ages.map(age => F64(age) / 20.0)
+}
+
+test "a trail's age follows its progress, and it goes when that's complete" {
+  var sightings: List<Sighting> = [-0.5, 0.25, 0.75].map(progress => Sighting {
+    crossing: Point { across: 0, back: 0, up: 0 },
+    trail: none,
+    progress,
+  })
+
+  expect sightings.map(sighting => sighting.age()) == [0, 250, 750]
+  grow_older(edit sightings, 0.25)
+  expect sightings.map(sighting => sighting.age()) == [0, 500]
+}
