@@ -34,19 +34,40 @@ fn fallen(speck: Point, seconds: F64, speed: F64) -> Point {
   }
 }
 
+// A square of this color and this many pixels across, centered on a droplet.
+data Coat { color: Text, size: F64 }
+
+// Trails and mist reach the canvas only through this, so claims can say where they're painted.
+fn paint_droplets(pen: Pen, camera: Camera, points: [Point], coats: [Coat]) {
+  pixels = points.map(point => camera.see(point))
+  for coat in coats {
+    pen.fill_style = coat.color
+    for pixel in pixels {
+      pen.fill_rect(pixel.x - coat.size / 2.0, pixel.y - coat.size / 2.0, coat.size, coat.size)
+    }
+  }
+}
+
 // A working chamber always has a thin drizzle in the layers that can hold droplets.
 pub fn paint_mist(pen: Pen, camera: Camera, reading: Reading, seconds: F64) {
-  pen.fill_style = "rgb(190 220 245 / 0.3)"
+  var points = List<Point>()
   for speck in specks {
     point = fallen(speck, seconds, 45.0)
-    if not can_hold_droplet(reading, point) { continue }
-    pixel = camera.see(point)
-    pen.fill_rect(pixel.x, pixel.y, 1, 1)
+    if can_hold_droplet(reading, point) { points.push(point) }
   }
+
+  paint_droplets(pen, camera, points, [Coat { color: "rgb(190 220 245 / 0.3)", size: 1.0 }])
 }
 
 // Fog is a veil for each foggy layer, and puffs that roll through it.
 pub fn paint_fog(pen: Pen, camera: Camera, reading: Reading, seconds: F64) {
+  claim before Camera.see(_, point) {
+    0 <= point.up < height and reading.state(point.up / layer_height) == :fog
+  }
+
+  claim trace_shape.calls.size
+    == range_list(0, layer_count).count(layer => reading.state(layer) == :fog)
+
   for layer in 0..layer_count {
     if reading.state(layer) != :fog { continue }
     pen.fill_style = "rgb(200 198 228 / 0.035)"
@@ -84,22 +105,22 @@ table brightness(kind: Kind) -> F64 {
 
 // A trail flashes up and then slowly fades. Each droplet is a bright core in a faint halo.
 pub fn paint_trail(pen: Pen, camera: Camera, reading: Reading, trail: Trail, sighting: Sighting) {
+  claim paint_droplets(points: trail.droplets_at(sighting.age(), reading)) called
+
   progress = sighting.progress
   strength = brightness(trail.kind) * min(progress * 25.0, 1.0) * (1.0 - progress * progress)
-  pixels = trail.droplets_at(sighting.age(), reading).map(droplet => camera.see(droplet))
-  core = max(camera.scale * 7.0, 1.1)
-  halo = core * (2.6 + 2.0 * progress)
+  core = Coat {
+    color: "rgb(235 246 255 / {strength * (0.9 - 0.5 * progress)})",
+    size: max(camera.scale * 7.0, 1.1),
+  }
 
   // A halo that's any fainter would be rounded to green.
-  pen.fill_style = "rgb(130 200 255 / {if strength < 0.25 { 0.0 } else { strength * 0.07 }})"
-  for pixel in pixels {
-    pen.fill_rect(pixel.x - halo / 2.0, pixel.y - halo / 2.0, halo, halo)
+  halo = Coat {
+    color: "rgb(130 200 255 / {if strength < 0.25 { 0.0 } else { strength * 0.07 }})",
+    size: core.size * (2.6 + 2.0 * progress),
   }
 
-  pen.fill_style = "rgb(235 246 255 / {strength * (0.9 - 0.5 * progress)})"
-  for pixel in pixels {
-    pen.fill_rect(pixel.x - core / 2.0, pixel.y - core / 2.0, core, core)
-  }
+  paint_droplets(pen, camera, trail.droplets_at(sighting.age(), reading), [halo, core])
 }
 
 // A particle that left no trail gets a ring, which can't be mistaken for one.

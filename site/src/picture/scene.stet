@@ -2,6 +2,7 @@
 import ../model/chamber { Chamber }
 import ../model/reading { Reading }
 import ../model/sightings { Sighting }
+import ../model/trails { can_hold_droplet }
 import ./apparatus { Pen }
 import ./camera { Camera }
 import ./droplets
@@ -16,6 +17,21 @@ pub data Scene {
 }
 
 pub fn Scene.paint(self, pen: Pen) {
+  // No droplet of a trail, or of the mist, is painted in a layer that can't hold it.
+  claim before droplets.paint_droplets(_, camera, points, _) {
+    identical(camera, @camera) and every point in points { can_hold_droplet(@reading, point) }
+  }
+
+  // Each trail that's due is painted, and so are the mist and the fog.
+  claim every sighting in @sightings {
+    if sighting.progress >= 0.0 and sighting.trail is some(trail) {
+      droplets.paint_trail(reading: @reading, trail: trail, sighting: sighting) called
+    }
+  }
+
+  claim droplets.paint_mist(reading: @reading) called
+    and droplets.paint_fog(reading: @reading) called
+
   apparatus.paint_plate(pen, @camera, @chamber)
   apparatus.paint_walls(pen, @camera, @reading)
   apparatus.paint_beam(pen, @camera)
