@@ -94,3 +94,15 @@ test "from the side, a layer is level however far back it is" {
   expect camera.see(corners(0)[0]).x.is_near(44.0, 0.01)
   expect camera.see(corners(height)[0]).y < camera.see(corners(0)[0]).y
 }
+
+// By hand, 3000 units fill the 600 pixels between the ruler's margins, and heights are 1.7 times
+// that.
+test "from the side and from above, a point is where a ruler would put it" {
+  point = Point { across: 2000, back: 500, up: 200 }
+  side = Camera(Viewpoint.side.pose, 688.0, 1000.0).see(point)
+  expect side.x.is_near(444.0, 0.01) and side.y.is_near(602.0, 0.01)
+
+  // Perspective moves this one by a few pixels.
+  above = Camera(Viewpoint.above.pose, 688.0, 1000.0).see(point)
+  expect above.x.is_near(444.0, 4.0) and above.y.is_near(600.0, 4.0)
+}

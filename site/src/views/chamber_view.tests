@@ -1,6 +1,11 @@
 import test_tabs { BrowserTab, TestColor, css, wait }
+import ../model/afternoon { Afternoon }
+import ../model/air { layer_count }
+import ../model/particles { Kind }
+import ../model/sightings
 import ../model/space { Point }
-import ../page_helpers { open_paused, skip }
+import ../model/trails { condense }
+import ../page_helpers { open_paused, skip, text_of }
 
 with test_tabs
 
@@ -11,10 +16,14 @@ fn open_from_the_side() -> BrowserTab {
   tab
 }
 
+fn camera_of(tab: BrowserTab, chosen: Viewpoint) -> Camera {
+  box = tab.bounding_box(css("canvas"))
+  Camera(chosen.pose, box.width, box.height)
+}
+
 // The canvas's colors along a level line, this many millimeters above the plate.
 fn colors_at(tab: BrowserTab, millimeters: Int) -> List<TestColor> {
-  box = tab.bounding_box(css("canvas"))
-  camera = Camera(Viewpoint.side.pose, box.width, box.height)
+  camera = camera_of(tab, :side)
   List.filled_by(70, step => {
     pixel = camera.see(Point { across: 100 + step * 40, back: 0, up: millimeters * 10 })
     tab.color_at(css("canvas"), pixel.x, pixel.y)
@@ -81,4 +90,157 @@ test "trails come back with the vapor, and new ones keep coming while the clock 
   tab.click("Pause")
   wait(500ms)
   expect (colors_at(tab, 17) + colors_at(tab, 22)).any(is_painted)
+}
+
+// This asks for the middle of a pixel, since at its very edge the answer may be its neighbor's.
+fn color_of(tab: BrowserTab, camera: Camera, point: Point) -> TestColor {
+  pixel = camera.see(point)
+  tab.color_at(css("canvas"), pixel.x.floor() + 0.5, pixel.y.floor() + 0.5)
+}
+
+// From the side, the colors of evenly spaced pixels at one height, from one wall to the other.
+fn row_at(tab: BrowserTab, up: Int, count: Int) -> List<TestColor> {
+  camera = camera_of(tab, :side)
+  List.filled_by(count, step => {
+    color_of(tab, camera, Point { across: 50 + step * 2900 / count, back: 0, up })
+  })
+}
+
+// One letter for the middle of each layer, from the plate up.
+fn sketch(tab: BrowserTab, count: Int, letter_for: fn([TestColor]) -> Char) -> Text {
+  var letters = ""
+  for layer in 0..layer_count {
+    letters.push_char(letter_for(row_at(tab, layer * 50 + 25, count)))
+  }
+
+  letters
+}
+
+// The walls and the beam change smoothly along a row, so a sudden change is a droplet.
+fn has_droplets(row: [TestColor]) -> Bool {
+  any step in 1..row.size { (row[step].a - row[step - 1].a).abs() > 5 }
+}
+
+// Eight droplets, from all along a trail, are each far whiter than the wall or the plate behind.
+fn is_trail_at(tab: BrowserTab, camera: Camera, droplets: [Point]) -> Bool {
+  every step in 0..8 {
+    color = color_of(tab, camera, droplets[step * droplets.size / 8])
+    color.r * color.a / 255 > 60
+  }
+}
+
+test "from every viewpoint, each trail is painted where its droplets are" {
+  set_time_limit(120s)
+  chosen = each(Viewpoint.angled, Viewpoint.side, Viewpoint.above)
+  tab = open_paused()
+  tab.click(chosen.label)
+  wait(2s)
+  skip(tab, 5)
+  wait(100ms)
+
+  var afternoon = Afternoon(417, :running)
+  bright = sightings.skip(edit afternoon, 300).filter(sighting => sighting.progress < 0.5)
+  expect Kind.all.all(kind => bright.any(sighting => sighting.trail?.kind == kind))
+  for sighting in bright {
+    trail = sighting.trail else panic("a sensitive chamber missed one")
+    droplets = trail.droplets_at(sighting.age(), afternoon.reading())
+    expect is_trail_at(tab, camera_of(tab, chosen), droplets)
+  }
+}
+
+test "trails reach the edges of the ready layers, and stop there" {
+  set_time_limit(120s)
+  tab = open_from_the_side()
+  skip(tab, 5)
+  wait(100ms)
+  expect text_of(tab, ".layers .summary") == "Trails can form at 0.5–3.5 cm."
+
+  // These rows have every pixel. A droplet's halo reaches about a millimeter from it.
+  expect row_at(tab, 60, 540).any(is_painted) and row_at(tab, 340, 540).any(is_painted)
+  expect not has_droplets(row_at(tab, 35, 540)) and not has_droplets(row_at(tab, 365, 540))
+}
+
+test "while the clock runs, every particle's trail is painted when it's due" {
+  set_time_limit(120s)
+  tab = open_from_the_side()
+  tab.set_frame_rate(4)
+  var afternoon = Afternoon(417, :running), kinds = Set<Kind>()
+  for second in 0..30 {
+    tab.click("1×")
+    wait(1s)
+    tab.click("Pause")
+    wait(250ms)
+    if second == 0 { continue }
+
+    // A second's particles come during the next one, and at 1× a trail lasts for 3.5 seconds.
+    for particle in afternoon.run_a_second() {
+      age = (1000 - particle.delay) * 10 / 35
+      if age < 40 { continue }  // It's still flashing up.
+      trail = condense(particle, afternoon.reading()) else panic("a sensitive chamber missed one")
+      expect is_trail_at(tab, camera_of(tab, :side), trail.droplets_at(age, afternoon.reading()))
+      kinds.add(particle.kind)
+    }
+  }
+
+  expect kinds.size == Kind.all.size
+}
+
+test "mist is painted in each ready layer, and in no other" {
+  set_time_limit(120s)
+  tab = open_from_the_side()
+  expect text_of(tab, ".layers .summary") == "Trails can form at 0.5–4.0 cm."
+  expect sketch(tab, 90, row => if has_droplets(row) { 'm' } else { '.' }) == ".mmmmmmm............"
+
+  tab.type("Clearing voltage", "600")
+  wait(100ms)
+  expect sketch(tab, 90, row => if has_droplets(row) { 'm' } else { '.' }) == ".".repeat(20)
+}
+
+fn make_fog(tab: BrowserTab) {
+  tab.type("Clearing voltage", "0")
+  tab.type("Alcohol supply", "8")
+  skip(tab, 10)
+  wait(100ms)
+}
+
+// A wall and the beam together are less than a third solid.
+fn fog_letter(row: [TestColor]) -> Char {
+  if row.any(color => color.a > 100) { 'f' } else { '.' }
+}
+
+test "fog is painted in the foggy layers, and goes when they clear" {
+  set_time_limit(120s)
+  tab = open_from_the_side()
+  make_fog(tab)
+  expect tab.count(css(".vapor-fog")) == 8
+  expect sketch(tab, 30, fog_letter) == ".ffffffff..........."
+
+  // The strongest field clears the stray ions, and leaves no trails to mistake for fog.
+  tab.type("Clearing voltage", "600")
+  tab.type("Alcohol supply", "3")
+  skip(tab, 5)
+  wait(100ms)
+  expect sketch(tab, 30, fog_letter) == ".".repeat(20)
+}
+
+// The initial of the layer's state. Ready is cyan, swept is yellow, and fog is a pale violet.
+fn tint_letter(row: [TestColor]) -> Char {
+  wall = row.min_by(color => color.a) else panic("a row has pixels")
+  if wall.g < 170 { return 't' }
+  if wall.b > wall.r + 80 { return 'r' }
+  if wall.b < wall.r { 's' } else { 'f' }
+}
+
+test "the walls are tinted by the state of each layer" {
+  set_time_limit(120s)
+  tab = open_from_the_side()
+  expect sketch(tab, 5, tint_letter) == "trrrrrrrtttttttttttt"
+  tab.type("Clearing voltage", "600")
+  wait(100ms)
+  expect sketch(tab, 5, tint_letter) == "tssssssstttttttttttt"
+  make_fog(tab)
+
+  // The fog's puffs spill over the layer on either side of it, and hide that one's tint.
+  foggy = sketch(tab, 5, tint_letter)
+  expect foggy[1..9] == "ffffffff" and foggy[10..] == "tttttttttt"
 }
