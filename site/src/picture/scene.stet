@@ -31,6 +31,7 @@ pub fn Scene.paint(self, pen: Pen) {
 
   claim droplets.paint_mist(reading: @reading) called
     and droplets.paint_fog(reading: @reading) called
+  claim droplets.paint_drips.calls.size == if @chamber.is_dripping { 1 } else { 0 }
 
   apparatus.paint_plate(pen, @camera, @chamber)
   apparatus.paint_walls(pen, @camera, @reading)

@@ -244,3 +244,47 @@ test "the walls are tinted by the state of each layer" {
   foggy = sketch(tab, 5, tint_letter)
   expect foggy[1..9] == "ffffffff" and foggy[10..] == "tttttttttt"
 }
+
+test "the beam is painted from 1 to 3 cm, and the ruler's marks are at their heights" {
+  tab = open_from_the_side()
+  tab.type("Clearing voltage", "600")
+  wait(100ms)
+
+  // Only the beam is brighter on the left than on the right.
+  expect sketch(tab, 5, row => if row[1].a > row[4].a + 4 { 'b' } else { '.' })
+    == "..bbbb.............."
+
+  // The marks stand just outside the glass, and are a pixel thick.
+  camera = camera_of(tab, :side)
+  marked = List.filled_by(17, step => 50 + step * 50).filter(up => {
+    color_of(tab, camera, Point { across: -14, back: 0, up: up - 2 }).a > 100
+  })
+
+  expect marked == [100, 300, 500]
+}
+
+test "pausing holds the trails and the mist still" {
+  set_time_limit(120s)
+  tab = open_from_the_side()
+  tab.set_frame_rate(4)
+  skip(tab, 5)
+  wait(500ms)
+  before = row_at(tab, 220, 200)
+  wait(5s)
+  expect before.any(is_painted) and row_at(tab, 220, 200) == before
+}
+
+test "a new afternoon has none of the last one's trails" {
+  set_time_limit(120s)
+  tab = open_from_the_side()
+  fresh = row_at(tab, 220, 200)
+  skip(tab, 5)
+  wait(100ms)
+  expect row_at(tab, 220, 200).any(is_painted)
+
+  tab.click("New afternoon")
+  tab.click("Begin")
+  tab.click("Pause")
+  wait(100ms)
+  expect row_at(tab, 220, 200) == fresh
+}
