@@ -18,6 +18,18 @@ test "the clock runs at the chosen speed, and not while it's paused" {
   expect text_of(tab, ".clock") == "2:02:03 pm"
 }
 
+test "the afternoon waits for a hidden tab" {
+  tab = open_tab("/")
+  tab.set_frame_rate(4)
+  tab.click("1×")
+  wait(2s)
+  tab.hide()
+  wait(10m)
+  tab.show()
+  wait(1s)
+  expect text_of(tab, ".clock") == "2:00:03 pm"
+}
+
 test "someone who asks for reduced motion finds the clock paused" {
   tab = open_blank_tab()
   tab.set_reduced_motion(true)

@@ -1,4 +1,4 @@
-import test_tabs { css }
+import test_tabs { BrowserTab, css, wait }
 import ../page_helpers { open_paused, skip, text_of }
 
 with test_tabs
@@ -28,4 +28,37 @@ test "a notebook that can't be read, or can't be saved, doesn't stop the afterno
   tab.set_storage_full(true)
   skip(tab, 120)
   expect text_of(tab, ".report h2") == "Sensitive for 8% of the afternoon"
+}
+
+// The try and the afternoon's number, for each row.
+fn tries_in(tab: BrowserTab) -> List<Text> {
+  tab.texts(css(".notebook td")).chunks(6).map(row => "{row[0]}: {row[1]}")
+}
+
+test "the last 20 results are kept, and the oldest goes" {
+  set_time_limit(120s)
+  rest = `"start":"warm","arrived":4000,"sensitive_percent":50,"rate":333`
+  earlier = List.filled_by(20, age => "\{\"ordinal\":{20 - age},\"number\":5,{rest}}")
+  tab = open_paused()
+  tab.store(:local, "cloud-chamber-notebook", "\{\"attempts\":[{earlier.join(",")}]}")
+  skip(tab, 120)
+  tab.reload()
+  expect tries_in(tab) == ["21: 417"] + List.filled_by(19, age => "{20 - age}: 5")
+}
+
+test "two tabs whose clocks run to four together each have their afternoon noted, once" {
+  set_time_limit(120s)
+  tabs = [open_paused(), open_paused("/?afternoon=12")]
+  for tab in tabs {
+    tab.set_frame_rate(4)
+    skip(tab, 115)
+  }
+
+  for tab in tabs { tab.click("60×") }
+  wait(7s)
+  for tab in tabs {
+    expect text_of(tab, ".clock") == "4:00:00 pm"
+    tab.click("Look back")
+    expect tries_in(tab) == ["2: 12", "1: 417"] or tries_in(tab) == ["2: 417", "1: 12"]
+  }
 }

@@ -43,6 +43,20 @@ test "an afternoon with no sensitive time reports no estimate, though the same p
   expect tab.texts(css(".rate dd"))[0] == "{particles_between(0, 300)}"
 }
 
+test "the same particles come again to the same start" {
+  set_time_limit(120s)
+  tab = open_paused()
+  tab.click("New afternoon")
+  tab.click("Left in a fog")
+  tab.type("Afternoon number", "12")
+  tab.click("Begin")
+  tab.click("Pause")
+  skip(tab, 120)
+  tab.click("Same particles again")
+  expect text_of(tab, ".clock, .condition") == "2:00:00 pm | Foggy"
+  expect tab.address() == "/?afternoon=12"
+}
+
 test "the clock stops at four, whether it runs there or a skip would overshoot" {
   set_time_limit(120s)
   tab = open_paused()
