@@ -94,6 +94,7 @@ test "the plate warms, and ice can be added only while there's room and a spare"
   expect tab.is_disabled("Add ice") and tab.is_visible("2 spare, no room yet")
   skip(tab, 50)
   expect text_of(tab, ".diagnosis h2") == "The tray needs more dry ice"
+  expect text_of(tab, ".diagnosis strong") == "Add ice."
   tab.click("Add ice")
   expect tab.is_disabled("Add ice") and tab.is_visible("1 spare, no room yet")
   skip(tab, 30)

@@ -14,3 +14,14 @@ test "99 trails in three sensitive minutes out of seven" {
     == Estimate { rate: 330, low: 270, high: 403, uncorrected_rate: 141, corrected_count: 231 }
   expect tally.sensitive_percent() == 42
 }
+
+test "the likely range is never negative, and always holds the estimate" (
+  trails: u16,
+  sensitive: u16,
+  insensitive: u16,
+) {
+  sensitive_seconds = Int(sensitive) + 1
+  tally = Tally { seconds: sensitive_seconds + insensitive, sensitive_seconds, trails }
+  estimate = tally.estimate() else panic("there has been sensitive time")
+  expect 0 <= estimate.low <= estimate.rate <= estimate.high
+}

@@ -24,3 +24,16 @@ test "the bottle's last drops are mentioned" {
   controls = Controls { ..well_set, supply: 15 }
   expect warning(chamber_after(41, controls), well_set) == :bottle_low
 }
+
+test "a warning goes once it's heeded, and a chamber in good order has none" {
+  drying = chamber_after(20, Controls { ..well_set, supply: 1 })
+  expect warning(drying, Controls { ..well_set, supply: 1 }) == :felt_drying
+  expect warning(drying, well_set) is none
+
+  filling = chamber_after(5, Controls { ..well_set, supply: 15 })
+  expect warning(filling, Controls { ..well_set, supply: 15 }) == :felt_filling
+  expect warning(filling, Controls { ..well_set, supply: 2 }) is none
+
+  // The bottle has a milliliter left.
+  expect warning(chamber_after(38, Controls { ..well_set, supply: 15 }), well_set) is none
+}

@@ -13,6 +13,10 @@ fn open_settled() -> BrowserTab {
   tab
 }
 
+fn tip_of(tab: BrowserTab, selector: Str) -> Text {
+  tab.attribute(css(selector), "data-tip") else panic("no tip")
+}
+
 // By hand, layer 4 lies 5/21 of the way from the plate to the lid. That's −15.7 °C, where the air
 // holds 3.51 times what it does at the plate. The vapor there is 21.7 times that, which is 6.18×.
 test "a layer's bar and its tip show its settled temperature and vapor" {
@@ -24,6 +28,16 @@ test "a layer's bar and its tip show its settled temperature and vapor" {
   expect tab.attribute(css("{fifth_layer} .vapor"), "y") == "169"
   expect text_of(tab, ".layers .summary") == "Trails can form at 0.5–4.5 cm."
   expect tab.count(css(".vapor-ready")) == 8
+}
+
+test "a layer's tip says what a particle would meet there" {
+  tab = open_paused()
+  expect tip_of(tab, ".layer:nth-of-type(1)").ends_with(", too thin for trails")
+  tab.type("Clearing voltage", "600")
+  expect tip_of(tab, fifth_layer).ends_with(", trails are swept away")
+  tab.type("Clearing voltage", "0")
+  skip(tab, 5)
+  expect tip_of(tab, fifth_layer).ends_with(", fog")
 }
 
 test "the voltage moves the limits, and the bars between them change state" {
