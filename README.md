@@ -27,20 +27,27 @@ The chamber is yours from two o'clock until four. It's working when you arrive, 
 
 ## The rules, and how they're kept
 
-**Trails appear only where the vapor is concentrated enough.** It's proved that each droplet of a trail, when it forms and at every later age, lies in a layer that's ready, and that a ready layer holds at least four times the vapor that would saturate it. It's also proved that a sensitive chamber gives every particle a trail. The saturation curve is only tested, and so is that the page paints those droplets for the chamber as it is now.
+**Trails appear only where the vapor is concentrated enough.** It's proved that a layer is ready just when its vapor is between the two limits above, for the afternoon's own chamber, voltage and haze, and so holds at least four times what would saturate it. It's proved that each droplet of a trail, when it forms and at every later age, lies in a ready layer, and that a picture's trails and mist are painted only from points in its ready layers. The saturation curve is only tested. So are the last steps to the screen: that the picture is of the chamber as it is now, and that a point becomes a visible dot at the right pixel. Tests read those pixels back from the canvas. A droplet's glow reaches about a millimeter from it, and so can cross a layer's edge.
+
+**Every particle leaves a trail in a sensitive chamber.** It's proved that while the clock runs, each particle gets a sighting, which stays until its life is over, and that each one that's counted has a trail. A skip is proved to leave as many sightings as there were particles in its last 19 seconds. The page can run the afternoon in no other way. It's also proved that a picture paints each of its trails that's due, and its mist and fog. That the page passes the sightings on to the picture, that a skip's are the ones that watching would have given, and that the paint can be seen are only tested.
 
 **Changing the controls never changes which particles arrive.** It's proved that each second's particles are a function of the afternoon's number and that second, and that turning a control or adding ice changes neither. That they arrive at the stated true rate is only tested.
 
-**The estimated rate excludes insensitive time, and has no figure until there's sensitive time.** It's proved that a second and its particles are counted just when the chamber is sensitive, that the rate is those trails over those seconds to the nearest tenth, that an insensitive second never moves it, and that there's no estimate exactly when there has been no sensitive second. The corrected count is proved in the same way. The likely range is only tested, over 400 afternoons, and so is how the page shows these figures.
+**The estimated rate excludes insensitive time, and has no figure until there's sensitive time.** It's proved that a second and its particles are counted just when the chamber is sensitive, that the rate is those trails over those seconds to the nearest tenth, that an insensitive second never moves it, and that there's no estimate exactly when there has been no sensitive second. The corrected count and the percentage of sensitive time are proved in the same way. The timeline is proved to have a sample for each half minute, which holds the estimate and the ready and foggy layers of that moment, and never changes. The likely range is only tested, over 400 afternoons, and so is how the page shows and draws these figures.
 
 These are proved too:
 
-- No alcohol is made or lost, and adding ice never wastes a block.
-- The logbook's seconds, sensitive seconds and trails add up to the tally's.
+- Turning a control sets it, within its range, and changes nothing else. Adding ice moves a whole spare block to the tray if there's one and it fits, and changes nothing else.
+- In each second the lid, the plate and the stray ions move toward what the controls and the ice allow, and the bottle drips at the rate that's set. How fast they move, how cold the ice can keep the plate, and how many ions a voltage leaves are only tested.
+- No alcohol is made or lost, and ice that has gone never comes back.
+- The logbook's spells have no gap or overlap, and each second is logged under what the console says of it. Their seconds, sensitive seconds and trails add up to the tally's, and the report's losses add up to the insensitive time, with the worst first.
 - The diagnosis agrees with whether the chamber is sensitive or foggy. It never calls a wet felt dry, asks for ice while the plate can hold its setting, or calls the voltage too high at 200 V or less, or too low at 120 V or more.
+- Its advice can always be followed: the control has room to turn that way, or the block fits. An insensitive chamber goes without advice only if the bottle is empty or no spare block is left.
 - Waiting is never the advice when the air would settle into fog with the felt as wet as it is now. A blank or patchy chamber is then told that fog is coming, and given a control to turn.
 
-That the air really settles as forecast is only tested, and so is the forecast for a felt that's getting wetter or is dripping: from thousands of settings, a test waits when it's told to, and expects no lasting fog. That fog isn't foretold needlessly, and that the diagnosis names the most useful cause, are only tested too. From thousands of settings, a test does as the console says, and expects the trails back within half an hour. The early warnings, the spread of heat and vapor, the charts and the notebook are only tested as well. A proof says nothing of a call that panics, as on an overflow.
+That the air really settles as forecast is only tested, and so is the forecast for a felt that's getting wetter or is dripping: from thousands of settings, a test waits when it's told to, and expects no lasting fog. That fog isn't foretold needlessly, and that the diagnosis names the most useful cause, are only tested too. From thousands of settings, a test does as the console says, and expects the trails back within half an hour. The early warnings, the spread of heat and vapor, the shapes of the tracks, the clock, the charts and the notebook are only tested as well. That no second is run after four is checked on every call.
+
+A proof says nothing of a call that panics, as on an overflow. Those about the picture also rest on Stet's experimental model of a page.
 
 ## The code
 
@@ -48,7 +55,7 @@ That the air really settles as forecast is only tested, and so is the forecast f
 |-|-|
 | model/ | The rules and their claims, with no vars or views. Start at afternoon.stet |
 | session.stet, notebook.stet | The page's state and clock, and what it saves |
-| picture/ | The camera, the canvas's painting and the timeline's paths |
+| picture/ | The camera, the canvas's painting with its claims, and the timeline's paths |
 | views/ | The panels and dialogs, each beside its styles |
 
 Of Stet's own parts, the page uses the look, icons, dialog, tooltips and extra/data_table. It leaves tabs, since the viewpoints move one camera and have no panels, and shortcuts, since there are few controls and the keyboard reaches them all. It leaves toasts too, since advice has to stay for as long as its cause does.

@@ -16,7 +16,7 @@ import ./views/setup { Setup }
 import ./views/time_bar { TimeBar }
 import ./views/timeline { Timeline }
 
-// The page has no other way to run the afternoon, so no particle can pass without its sighting.
+// The page runs the afternoon only in the two ways whose sightings are proved.
 claim never uses Afternoon.run_a_second except [sightings.watch_a_second, sightings.skip]
 
 view Page() {
