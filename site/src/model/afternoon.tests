@@ -21,6 +21,20 @@ test "left alone, a running chamber dries and then warms" {
     == [(0, :working), (10, :dry_felt), (45, :low_ice)]
 }
 
+test "settings that only just work aren't blamed when the felt dries and the ice runs out" {
+  var afternoon = Afternoon(1, :running)
+  afternoon.turn(:lid, 28)
+  afternoon.turn(:plate, -25)
+  afternoon.turn(:supply, 4)
+  run_until(edit afternoon, 20)
+  expect afternoon.finding() == :working
+
+  afternoon.turn(:supply, 0)
+  run_until(edit afternoon, 120)
+  expect afternoon.logbook.spells.filter(spell => spell.start > 20 * 60).map(spell => spell.finding)
+    == [:dry_felt, :low_ice]
+}
+
 test "with care, the alcohol and the ice last the whole afternoon" {
   var afternoon = Afternoon(1, :running)
   afternoon.turn(:supply, 4)
