@@ -37,6 +37,35 @@ test "what has run out is named" {
   expect finding_in(chamber, well_set) == :empty_bottle
 }
 
+// Runs a second with the supply on full or off, whichever keeps the felt wet without filling it.
+fn run_with_wet_felt(edit chamber: Chamber, controls: Controls) {
+  is_wet = chamber.in_felt > felt_size * 3 / 4
+  chamber.run_a_second(Controls { ..controls, supply: if is_wet { 0 } else { 15 } })
+}
+
+test "at any settings that work, fading is put down to the felt if it dries, or the ice if it goes" {
+  set_time_limit(120s)
+  controls = Controls { lid: each(5..=50), plate: each(-50..=-5), supply: 0, volts: 160 }
+  cause = each(Finding.dry_felt, Finding.low_ice)
+  var chamber = Chamber(felt_size * 3 / 4, Cooler(900 * gram, 9))
+  for _ in 0..15 * 60 { run_with_wet_felt(edit chamber, controls) }
+  if finding_in(chamber, controls) != :working { return }
+
+  var faded_seconds = 0
+  while faded_seconds < 5 * 60 {
+    if cause == :dry_felt {
+      chamber.add_ice()
+      chamber.run_a_second(controls)
+    } else {
+      run_with_wet_felt(edit chamber, controls)
+    }
+
+    if Reading(chamber, controls).condition() is :sensitive | :foggy { continue }
+    expect finding_in(chamber, controls) == cause
+    faded_seconds += 1
+  }
+}
+
 test "once the cause is put right, the advice is to wait" {
   expect finding_after(1, well_set) == :cooling
   expect finding_in(chamber_after(25, Controls { ..well_set, supply: 0 }), Controls {
@@ -231,11 +260,7 @@ test "with a felt that stays wet, fog is foretold only when the beam gets to it 
 
   var chamber = fresh_chamber()
   finding = finding_in(chamber, controls)
-  for _ in 0..20 * 60 {
-    is_wet = chamber.in_felt > felt_size * 3 / 4
-    chamber.run_a_second(Controls { ..controls, supply: if is_wet { 0 } else { 15 } })
-  }
-
+  for _ in 0..20 * 60 { run_with_wet_felt(edit chamber, controls) }
   reading = Reading(chamber, controls)
   richest = reading.saturations[beam_start..beam_end].max() else panic("the beam has layers")
   is_foretold = FogCause.all.any(cause => cause.when_faded == finding)
