@@ -123,6 +123,15 @@ fn Outlook.has_trails(self) -> Bool {
   @beam().all(saturation => saturation >= needed)
 }
 
+// The forecast is too rough to say that trails can't form when it comes this close.
+fn Outlook.may_have_trails(self) -> Bool {
+  needed = trail_point(@volts) - margin
+  @beam().all(saturation => saturation >= needed)
+}
+
+// What evaporates from the felt in a second.
+fn Outlook.flow(self) -> Int { settled_flow(@plate, vapor_at_felt(@lid, @in_felt)) }
+
 fn Outlook.stays_below(self, limit: Int) -> Bool {
   @beam().all(saturation => saturation < limit - margin)
 }
@@ -171,7 +180,6 @@ fn coming_fog(chamber: Chamber, controls: Controls) -> FogCause? {
 
   now = Outlook(chamber, controls)
   arriving = drip(controls.supply, chamber.in_bottle)
-  leaving = settled_flow(now.plate, vapor_at_felt(now.lid, now.in_felt))
   ahead = Outlook { ..now, in_felt: wettest_felt(chamber, now, arriving) }
   proof air.more_vapor_settles_richer(
     now.plate,
@@ -181,7 +189,7 @@ fn coming_fog(chamber: Chamber, controls: Controls) -> FogCause? {
   )
 
   // In a lasting spray, any vapor that's rich enough for a trail turns to fog.
-  keeps_dripping = chamber.is_dripping and arriving > leaving
+  keeps_dripping = chamber.is_dripping and arriving > now.flow()
   if keeps_dripping and not ahead.stays_below(condensing_point) { return :spray }
   ahead.fog_cause(controls)
 }
@@ -213,7 +221,15 @@ fn why_faded(chamber: Chamber, controls: Controls) -> Finding {
   if wet.has_trails() { return felt_finding(chamber, controls) }
   if iced.has_trails() { return ice_finding(chamber) }
 
-  mended = Outlook { ..wet, plate: iced.plate, volts: gentle.volts }
+  // Settings that only just give trails aren't to blame when the ice or the felt has run low.
+  restored = Outlook { ..wet, plate: iced.plate }
+  if restored.may_have_trails() {
+    if iced != now { return ice_finding(chamber) }
+    is_drip_short = drip(controls.supply, chamber.in_bottle) < wet.flow()
+    if wet != now and is_drip_short { return felt_finding(chamber, controls) }
+  }
+
+  mended = Outlook { ..restored, volts: gentle.volts }
   proof if controls.lid == 50 and controls.plate == -50 { widest_settings_have_trails(mended) }
   if not mended.has_trails() {
     return if is_set_cold(controls) { :cool_lid } else { :warm_plate }
@@ -228,7 +244,7 @@ fn felt_finding(chamber: Chamber, controls: Controls) -> Finding {
   if controls.supply == Knob.supply.high { return :soaking }
   now = Outlook(chamber, controls)
   arriving = min(drip(controls.supply, chamber.in_bottle) * patience, chamber.in_bottle)
-  leaving = settled_flow(now.plate, vapor_at_felt(now.lid, now.in_felt)) * patience
+  leaving = now.flow() * patience
   soon = Outlook { ..now, in_felt: (now.in_felt + arriving - leaving).clamp(0, felt_size) }
   if soon.has_trails() { :soaking } else { :dry_felt }
 }
