@@ -37,6 +37,21 @@ test "what has run out is named" {
   expect finding_in(chamber, well_set) == :empty_bottle
 }
 
+test "the plate isn't to be turned down when the ice has gone" {
+  controls = Controls { ..well_set, plate: -20 }
+  chamber = chamber_after(120, controls)
+  expect chamber.cooler.ice == 0 and finding_in(chamber, controls) == :low_ice
+}
+
+test "the supply isn't to be turned down when the bottle is empty" {
+  var chamber = chamber_after(42, Controls { lid: 30, plate: -30, supply: 15, volts: 160 })
+  controls = Controls { lid: 15, plate: -38, supply: 15, volts: 160 }
+  chamber.add_ice()
+  run_for(edit chamber, controls, 1)
+  expect chamber.in_bottle == 0 and chamber.is_dripping
+  expect finding_in(chamber, controls) == :clearing
+}
+
 // Runs a second with the supply on full or off, whichever keeps the felt wet without filling it.
 fn run_with_wet_felt(edit chamber: Chamber, controls: Controls) {
   is_wet = chamber.in_felt > felt_size * 3 / 4
