@@ -52,7 +52,8 @@ pub spec fn is_sound(
       or foretells_fog(finding))
 }
 
-// This goes by the advice, and not by the finding's name, so it covers the table of findings too.
+// A control is advised only if it has room to turn, and hasn't lost its hold on the chamber. This
+// goes by the advice, and not by the finding's name, so it covers the table of findings too.
 spec fn is_worth_doing(finding: Finding, chamber: Chamber, controls: Controls) -> Bool {
   is_plate_held = chamber.cooler.reach() <= controls.plate * degree
   match finding.remedy {
@@ -60,13 +61,13 @@ spec fn is_worth_doing(finding: Finding, chamber: Chamber, controls: Controls) -
     :add_ice => not is_plate_held and chamber.with_ice_added().cooler.ice > chamber.cooler.ice
     :turn_up(:supply) =>
       controls.supply < 15 and chamber.in_bottle > 0 and chamber.in_felt < wet_enough
-    :turn_down(:supply) => controls.supply > 0 and chamber.is_dripping
+    :turn_down(:supply) => controls.supply > 0 and chamber.in_bottle > 0 and chamber.is_dripping
     :turn_up(:voltage) => controls.volts < 120
     :turn_down(:voltage) => controls.volts > 200
     :turn_up(:lid) => controls.lid < 50
     :turn_down(:lid) => controls.lid > 5
     :turn_up(:plate) => controls.plate < -5
-    :turn_down(:plate) => controls.plate > -50
+    :turn_down(:plate) => controls.plate > -50 and is_plate_held
     :nothing =>
       finding.look == :sensitive or chamber.in_bottle == 0 or chamber.cooler.spare_blocks == 0
   }
