@@ -233,7 +233,10 @@ fn why_faded(chamber: Chamber, controls: Controls) -> Finding {
   mended = Outlook { ..restored, volts: gentle.volts }
   proof if controls.lid == 50 and controls.plate == -50 { widest_settings_have_trails(mended) }
   if not mended.has_trails() {
-    return if is_set_cold(controls) { :cool_lid } else { :warm_plate }
+    if is_set_cold(controls) { return :cool_lid }
+
+    // A colder setting does nothing for a plate that can't hold the one it has.
+    return if iced != now { ice_finding(chamber) } else { :warm_plate }
   }
 
   // Several things are wrong, and mending one will bring up the next.
@@ -258,7 +261,7 @@ fn why_foggy(chamber: Chamber, controls: Controls) -> Finding {
   claim result.look == :foggy and is_fair(result, chamber, controls)
   claim is_worth_doing(result, chamber, controls)
 
-  if chamber.is_dripping and controls.supply > 0 { return :dripping }
+  if chamber.is_dripping and drip(controls.supply, chamber.in_bottle) > 0 { return :dripping }
   Outlook(chamber, controls).fog_cause(controls)?.when_foggy else :clearing
 }
 
