@@ -141,6 +141,13 @@ test "a fog that will clear by itself doesn't make the settings wrong" {
   expect finding_in(chamber, controls) == :working
 }
 
+test "a fog isn't said to be clearing when the felt is getting wet enough to keep it" {
+  chamber = chamber_after(20, Controls { lid: 44, plate: -40, supply: 4, volts: 160 })
+  controls = Controls { lid: 12, plate: -45, supply: 2, volts: 160 }
+  expect Outlook(chamber, controls).is_clear() and waiting_ends_in_fog(chamber, controls)
+  expect finding_in(chamber, controls) == :cold_plate
+}
+
 // Does as the console says, by one notch, and fails if that can't be done.
 fn follow(finding: Finding, edit chamber: Chamber, edit controls: Controls) {
   before = controls
