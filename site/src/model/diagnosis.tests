@@ -236,8 +236,7 @@ fn waiting_ends_in_fog(take chamber: Chamber, controls: Controls) -> Bool {
 }
 
 fn expect_waiting_to_be_safe(chamber: Chamber, controls: Controls) {
-  finding = finding_in(chamber, controls)
-  if finding.look == :faded and finding.remedy == :wait {
+  if finding_in(chamber, controls).remedy == :wait {
     expect not waiting_ends_in_fog(chamber, controls)
   }
 }
@@ -251,7 +250,7 @@ test "waiting never ends in fog when that's the advice" (
   expect_waiting_to_be_safe(chamber_after(minutes, first), second)
 }
 
-test "waiting is safe all over the controls' ranges, with a wet, drying, dry or dripping felt" {
+test "waiting is safe all over the controls' ranges, with any felt, in a fog or out of one" {
   set_time_limit(120s)
   chamber = each(
     fresh_chamber(),
@@ -259,6 +258,9 @@ test "waiting is safe all over the controls' ranges, with a wet, drying, dry or 
     chamber_after(25, Controls { ..well_set, supply: 0 }),
     chamber_after(10, Controls { lid: 10, plate: -10, supply: 9, volts: 160 }),
     chamber_after(3, Controls { lid: 38, plate: -5, supply: 0, volts: 160 }),
+    chamber_after(10, Controls { ..well_set, volts: 0 }),
+    chamber_after(20, Controls { lid: 40, plate: -45, supply: 3, volts: 160 }),
+    chamber_after(15, Controls { ..well_set, supply: 12 }),
   )
 
   for lid in 10..=50 by 5 {
