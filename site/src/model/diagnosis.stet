@@ -262,7 +262,8 @@ fn why_foggy(chamber: Chamber, controls: Controls) -> Finding {
   claim is_worth_doing(result, chamber, controls)
 
   if chamber.is_dripping and drip(controls.supply, chamber.in_bottle) > 0 { return :dripping }
-  Outlook(chamber, controls).fog_cause(controls)?.when_foggy else :clearing
+  if Outlook(chamber, controls).fog_cause(controls) is some(cause) { return cause.when_foggy }
+  coming_fog(chamber, controls)?.when_foggy else :clearing
 }
 
 // Either the lid or the plate can change the gap between them. The advice is for the one that
