@@ -83,6 +83,13 @@ test "good settings are waited for" {
     == [(0, :cooling), (142, :settling), (335, :working)]
 }
 
+test "settings aren't called good when the felt will dry before a trail can form" {
+  var afternoon = from_room_temperature(Controls { lid: 35, plate: -22, supply: 1, volts: 160 })
+  run_until(edit afternoon, 30)
+  expect afternoon.tally.sensitive_seconds == 0
+  expect afternoon.logbook.spells.all(spell => spell.finding.remedy == :turn_up(:supply))
+}
+
 test "a chamber that's sensitive on its way to fog still counts its trails" {
   var afternoon = from_room_temperature(Controls { lid: 44, plate: -38, supply: 8, volts: 160 })
   run_until(edit afternoon, 10)
