@@ -219,38 +219,43 @@ fn expect_recovery(first: Controls, minutes: Neglect) {
   expect finding_in(chamber, controls) == :working
 }
 
-// Really waits for half an hour, and passes over any fog that has cleared after fifteen minutes, by
-// when the air has settled. The console needn't foresee low ice or a felt that overfills, so
-// neither is allowed to happen.
-fn waiting_ends_in_fog(take chamber: Chamber, controls: Controls) -> Bool {
+// Really waits for half an hour, and returns the chamber's condition at every tenth second. The
+// console needn't foresee low ice or a felt that overfills, so neither is allowed to happen.
+fn wait_and_see(take chamber: Chamber, controls: Controls) -> List<Condition> {
   was_dripping = chamber.is_dripping
+  var conditions = List<Condition>()
   for second in 0..30 * 60 {
     is_eased = not was_dripping and chamber.in_felt > felt_size * 3 / 4
     chamber.add_ice()
     chamber.run_a_second(if is_eased { Controls { ..controls, supply: 0 } } else { controls })
-    if second < 15 * 60 or second % 10 != 0 { continue }
-    if Reading(chamber, controls).condition() == :foggy { return true }
+    if second % 10 == 0 { conditions.push(Reading(chamber, controls).condition()) }
   }
 
-  false
+  conditions
 }
 
-fn expect_waiting_to_be_safe(chamber: Chamber, controls: Controls) {
-  if finding_in(chamber, controls).remedy == :wait {
-    expect not waiting_ends_in_fog(chamber, controls)
-  }
+// This passes over any fog that has cleared after fifteen minutes, by when the air has settled.
+fn waiting_ends_in_fog(chamber: Chamber, controls: Controls) -> Bool {
+  wait_and_see(chamber, controls)[15 * 6..].has(:foggy)
 }
 
-test "waiting never ends in fog when that's the advice" (
+fn expect_waiting_to_work(chamber: Chamber, controls: Controls) {
+  finding = finding_in(chamber, controls)
+  if finding.remedy != :wait { return }
+  expect not waiting_ends_in_fog(chamber, controls)
+  if finding.look == :faded { expect wait_and_see(chamber, controls).has(:sensitive) }
+}
+
+test "when waiting is the advice, it brings a faded chamber's trails, and never ends in fog" (
   first: Controls,
   minutes: Neglect,
   second: Controls,
 ) {
   set_time_limit(120s)
-  expect_waiting_to_be_safe(chamber_after(minutes, first), second)
+  expect_waiting_to_work(chamber_after(minutes, first), second)
 }
 
-test "waiting is safe all over the controls' ranges, with any felt, in a fog or out of one" {
+test "waiting works all over the controls' ranges, with any felt, in a fog or out of one" {
   set_time_limit(120s)
   chamber = each(
     fresh_chamber(),
@@ -267,7 +272,7 @@ test "waiting is safe all over the controls' ranges, with any felt, in a fog or 
     for plate in -50..=-15 by 5 {
       for supply in [0, 3, 6, 10, 15] {
         for volts in [0, 20, 60, 160, 400] {
-          expect_waiting_to_be_safe(chamber, Controls { lid, plate, supply, volts })
+          expect_waiting_to_work(chamber, Controls { lid, plate, supply, volts })
         }
       }
     }
