@@ -20,6 +20,9 @@ const margin = 12
 // A drip that would take more than about this many seconds to wet the felt is too slow.
 const patience = 180
 
+// The air takes about this many seconds to settle, and the felt has to last until then.
+const settling_time = 600
+
 // From here up, more voltage does little to clear the air.
 const ample_volts = 120
 
@@ -59,8 +62,9 @@ spec fn is_worth_doing(finding: Finding, chamber: Chamber, controls: Controls) -
   match finding.remedy {
     :wait => not is_heading_for_fog(chamber, controls)
     :add_ice => not is_plate_held and chamber.with_ice_added().cooler.ice > chamber.cooler.ice
-    :turn_up(:supply) =>
-      controls.supply < 15 and chamber.in_bottle > 0 and chamber.in_felt < wet_enough
+    :turn_up(:supply) => controls.supply < 15
+      and chamber.in_bottle > 0
+      and (chamber.in_felt < wet_enough or is_losing_alcohol(chamber, controls))
     :turn_down(:supply) => controls.supply > 0 and chamber.in_bottle > 0 and chamber.is_dripping
     :turn_up(:voltage) => controls.volts < 120
     :turn_down(:voltage) => controls.volts > 200
@@ -82,6 +86,7 @@ spec fn is_fair(finding: Finding, chamber: Chamber, controls: Controls) -> Bool 
   is_plate_held = chamber.cooler.reach() <= controls.plate * degree
   match finding {
     :dry_felt => chamber.in_felt < wet_enough and chamber.in_bottle > 0 and controls.supply < 15
+    :drying_felt => is_losing_alcohol(chamber, controls)
     :empty_bottle => chamber.in_felt < wet_enough and chamber.in_bottle == 0
     :dripping | :dripping_ahead => chamber.is_dripping and controls.supply > 0
     :low_ice => not is_plate_held and chamber.cooler.can_add_block()
@@ -90,6 +95,12 @@ spec fn is_fair(finding: Finding, chamber: Chamber, controls: Controls) -> Bool 
     :weak_field | :weak_field_ahead => controls.volts < ample_volts
     else => true
   }
+}
+
+// The air has yet to take its fill from the felt, or will go on taking more than drips in.
+spec fn is_losing_alcohol(chamber: Chamber, controls: Controls) -> Bool {
+  now = Outlook(chamber, controls)
+  chamber.air.owed_to_felt(now.air()) < 0 or drip(controls.supply, chamber.in_bottle) < now.flow()
 }
 
 // Some of the beam will be fog once the air has settled, even if the felt gets no wetter.
@@ -210,6 +221,7 @@ fn why_faded(chamber: Chamber, controls: Controls) -> Finding {
   if coming_fog(chamber, controls) is some(cause) { return cause.when_faded }
   now = Outlook(chamber, controls)
   if now.has_trails() {
+    if dries_too_soon(chamber, controls) { return :drying_felt }
     return if chamber.plate > now.plate + 2 * degree { :cooling } else { :settling }
   }
 
@@ -241,6 +253,16 @@ fn why_faded(chamber: Chamber, controls: Controls) -> Finding {
 
   // Several things are wrong, and mending one will bring up the next.
   if iced != now { ice_finding(chamber) } else { :strong_field }
+}
+
+// Whether the felt needs a faster drip, and can have one, to last until the air has settled. Air
+// that's thinner than it's going to be takes what it lacks from the felt too.
+fn dries_too_soon(chamber: Chamber, controls: Controls) -> Bool {
+  if chamber.in_bottle == 0 or controls.supply == Knob.supply.high { return false }
+  now = Outlook(chamber, controls)
+  shortfall = now.flow() - drip(controls.supply, chamber.in_bottle)
+  lost = shortfall * settling_time + max(-chamber.air.owed_to_felt(now.air()), 0)
+  lost > 0 and not Outlook { ..now, in_felt: max(now.in_felt - lost, 0) }.has_trails()
 }
 
 fn felt_finding(chamber: Chamber, controls: Controls) -> Finding {

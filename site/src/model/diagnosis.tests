@@ -255,6 +255,12 @@ test "when waiting is the advice, it brings a faded chamber's trails, and never 
   expect_waiting_to_work(chamber_after(minutes, first), second)
 }
 
+test "a felt that the air will drain, and the drip take half an hour to refill, isn't waited for" {
+  controls = Controls { lid: 45, plate: -15, supply: 9, volts: 160 }
+  expect not wait_and_see(fresh_chamber(), controls).has(:sensitive)
+  expect finding_in(fresh_chamber(), controls) == :drying_felt
+}
+
 test "waiting works all over the controls' ranges, with any felt, in a fog or out of one" {
   set_time_limit(120s)
   chamber = each(

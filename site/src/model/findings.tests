@@ -6,6 +6,7 @@ const plain_readings: List<(Text, Remedy)> = [
   ("the plate is too cold", :turn_up(:plate)),
   ("the felt is dripping", :turn_down(:supply)),
   ("the felt is too dry", :turn_up(:supply)),
+  ("the felt is drying too fast", :turn_up(:supply)),
   ("the voltage is too high", :turn_down(:voltage)),
   ("the voltage is too low", :turn_up(:voltage)),
   ("needs more dry ice", :add_ice),
