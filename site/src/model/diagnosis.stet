@@ -81,10 +81,12 @@ spec fn foretells_fog(finding: Finding) -> Bool {
   finding.title.starts_with("Fog is coming") and finding.remedy is :turn_up(_) | :turn_down(_)
 }
 
-// The club is never sent after a felt, a tray or a voltage that's in good order.
+// The club is never sent after a felt, a tray or a voltage that's in good order, nor left to wait
+// for air that's going to be too thin.
 spec fn is_fair(finding: Finding, chamber: Chamber, controls: Controls) -> Bool {
   is_plate_held = chamber.cooler.reach() <= controls.plate * degree
   match finding {
+    :cooling | :settling => is_heading_for_trails(chamber, controls)
     :dry_felt => chamber.in_felt < wet_enough and chamber.in_bottle > 0 and controls.supply < 15
     :drying_felt => is_losing_alcohol(chamber, controls)
     :empty_bottle => chamber.in_felt < wet_enough and chamber.in_bottle == 0
@@ -99,14 +101,24 @@ spec fn is_fair(finding: Finding, chamber: Chamber, controls: Controls) -> Bool 
 
 // The air has yet to take its fill from the felt, or will go on taking more than drips in.
 spec fn is_losing_alcohol(chamber: Chamber, controls: Controls) -> Bool {
-  now = Outlook(chamber, controls)
-  chamber.air.owed_to_felt(now.air()) < 0 or drip(controls.supply, chamber.in_bottle) < now.flow()
+  vapor = vapor_at_felt(controls.lid * degree, chamber.in_felt)
+  chamber.air.owed_to_felt(settled_air(chamber, controls)) < 0
+    or drip(controls.supply, chamber.in_bottle) < settled_flow(chamber.plate_goal(controls), vapor)
 }
 
-// Some of the beam will be fog once the air has settled, even if the felt gets no wetter.
-spec fn is_heading_for_fog(chamber: Chamber, controls: Controls) -> Bool {
+// Where the air is heading, with the felt as wet as it is now.
+spec fn settled_air(chamber: Chamber, controls: Controls) -> Air {
   lid = controls.lid * degree
-  air = Air.settled(chamber.plate_goal(controls), lid, vapor_at_felt(lid, chamber.in_felt))
+  Air.settled(chamber.plate_goal(controls), lid, vapor_at_felt(lid, chamber.in_felt))
+}
+
+spec fn is_heading_for_trails(chamber: Chamber, controls: Controls) -> Bool {
+  air = settled_air(chamber, controls)
+  every layer in beam_start..beam_end { air.saturation(layer) >= trail_point(controls.volts) }
+}
+
+spec fn is_heading_for_fog(chamber: Chamber, controls: Controls) -> Bool {
+  air = settled_air(chamber, controls)
   fog_point = clean_fog_point - ions_left_by(controls.volts)
   any layer in beam_start..beam_end { air.saturation(layer) >= fog_point }
 }
