@@ -1,4 +1,4 @@
-import test_tabs { BrowserTab, css }
+import test_tabs { BrowserTab, css, role, wait }
 import ../page_helpers { open_paused, skip, text_of }
 
 with test_tabs
@@ -38,6 +38,23 @@ test "a layer's tip says what a particle would meet there" {
   tab.type("Clearing voltage", "0")
   skip(tab, 5)
   expect tip_of(tab, fifth_layer).ends_with(", fog")
+}
+
+test "the keyboard reaches each layer's tip, through one stop of the Tab key" {
+  tab = open_settled()
+  tab.press_in("Clearing voltage", "tab")
+  for _ in 0..2 { tab.press("up") }
+  wait(500ms)
+  expect tab.texts(role(:tooltip)) == ["2.0–2.5 cm: −15.7 °C, 6.1×, ready for trails"]
+
+  for _ in 0..20 { tab.press("down") }
+  for layer in 1..=20 {
+    expect tab.is_focused(css(".layer:nth-of-type({layer})"))
+    tab.press("up")
+  }
+
+  tab.press("shift+tab")
+  expect tab.is_focused("Clearing voltage")
 }
 
 test "the voltage moves the limits, and the bars between them change state" {
