@@ -134,6 +134,13 @@ test "the console fits a phone, a tablet and a laptop" {
   expect not tab.overflows_horizontally(css(".controls"))
 }
 
+test "whatever has a tip can take the focus, apart from the spells, which the logbook lists" {
+  tab = open_paused()
+  skip(tab, 15)
+  expect tab.count(css("[data-tip]:not(button, [tabindex], .spells *)")) == 0
+  expect tab.count(css(".spells [data-tip]")) == 2 and tab.count(css(".logbook .spell")) == 2
+}
+
 test "random clicking breaks nothing" {
   set_time_limit(120s)
   tab = open_paused()
