@@ -9,7 +9,7 @@ text { font-size: 10px; fill: var(--muted-foreground); }
 .beam-label { fill: rgb(255 244 214 / 0.75); }
 
 .row { fill: transparent; }
-.layer:hover .row { fill: rgb(255 255 255 / 0.08); }
+.layer:is(:hover, :focus-visible) .row { fill: rgb(255 255 255 / 0.08); }
 .vapor-thin { fill: #3a4b60; }
 .vapor-swept { fill: var(--field); }
 .vapor-ready { fill: var(--sensitive); }

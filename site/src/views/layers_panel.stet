@@ -1,4 +1,5 @@
 // A bar for the vapor in each layer, against the window in which trails can form.
+import widgets/list_keys
 import ../format
 import ../model/air { Layer, layer_count }
 import ../model/alcohol { Temperature, degree }
@@ -40,11 +41,28 @@ fn where_trails_form(reading: Reading) -> Text {
   }
 }
 
+// Tab stops at this layer alone, and the arrow keys go to the others.
+var current_layer: Layer = beam_start
+
+// The keys count from the top of the drawing, and the layers from its bottom.
+fn move_focus(event: KeyEvent) {
+  move = list_keys.move_for(event.key, :column) else return
+  event.prevent_default()
+  highest = layer_count - 1
+  row = list_keys.item_after(move, highest - @current_layer, layer_count, :stop, _ => true)
+  Window.focus("layer-{highest - (row else panic("every layer can take the focus"))}")
+}
+
 pub view LayersPanel() {
   <section class="panel layers" aria-label="Vapor by layer">
     <h2>"Vapor by layer"</h2>
     <p class="summary">{where_trails_form(session.reading)}</p>
-    <svg viewBox="0 0 272 246" role="img" aria-label="The saturation of each layer">
+    <svg
+      viewBox="0 0 272 246"
+      role="group"
+      aria-label="The saturation of each layer"
+      on.keydown={move_focus(event)}
+    >
       <Scales/>
       for layer in 0..layer_count { <Bar layer={layer}/> }
       <Limits/>
@@ -81,10 +99,16 @@ view Bar(layer: Layer) {
 
   y = y_of(layer + 1)
   heights = "{format.height(layer)}–{format.height(layer + 1)} cm"
+  tip = "{heights}: {format.celsius(@temperature)}, {format.times(@saturation)}, {meaning(@state)}"
 
   <g
+    id="layer-{layer}"
     class="layer"
-    data-tip="{heights}: {format.celsius(@temperature)}, {format.times(@saturation)}, {meaning(@state)}"
+    role="img"
+    aria-label={tip}
+    data-tip={tip}
+    tabindex={if layer == @current_layer { 0 } else { -1 }}
+    on.focus={@current_layer = layer}
   >
     <rect class="row" x={left - 10.0} y={y} width={chart_width + 10.0} height={row_height}/>
     <rect
