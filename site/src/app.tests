@@ -30,6 +30,15 @@ test "the afternoon waits for a hidden tab" {
   expect text_of(tab, ".clock") == "2:00:03 pm"
 }
 
+test "the browser asks before an unfinished afternoon is lost, but not once it's in the notebook" {
+  set_time_limit(120s)
+  (minutes, messages) = each((0, 0), (5, 1), (115, 1), (120, 0))
+  tab = open_paused()
+  skip(tab, minutes)
+  tab.reload()
+  expect tab.browser_messages() == List.filled(messages, "Leave site?")
+}
+
 test "someone who asks for reduced motion finds the clock paused" {
   tab = open_blank_tab()
   tab.set_reduced_motion(true)
