@@ -74,6 +74,13 @@ fn report_if_over() {
   notebook.note(@afternoon)
 }
 
+// An afternoon is kept only once it's over.
+task guard_unfinished {
+  run while @afternoon.tally.seconds > 0 and not @is_over
+
+  await router.ask_before_leaving("Leave this afternoon? It won’t be kept.")
+}
+
 task keep_time {
   run while not @is_paused and not @is_over and @sheet is none
 
