@@ -57,6 +57,18 @@ test "the keyboard reaches each layer's tip, through one stop of the Tab key" {
   expect tab.is_focused("Clearing voltage")
 }
 
+test "a layer that's being pointed at isn't still called ready once it has thinned" {
+  tab = open_paused()
+  tab.set_frame_rate(4)
+  skip(tab, 10)
+  tab.click("60×")
+  tab.hover(css(".layer:nth-of-type(6)"))
+  wait(400ms)
+  expect tab.screen().contains("ready for trails")
+  wait(5s)
+  expect not tab.screen().contains("ready for trails")
+}
+
 test "the voltage moves the limits, and the bars between them change state" {
   tab = open_settled()
   expect text_of(tab, ".limit text") == "trails 4.0× | fog 7.7×"
