@@ -69,6 +69,23 @@ test "a layer that's being pointed at isn't still called ready once it has thinn
   expect not tab.screen().contains("ready for trails")
 }
 
+test "whichever layer is chosen, by mouse or keyboard, what's shown of it is always its bar's" {
+  set_time_limit(120s)
+  tab = open_paused()
+  tab.set_frame_rate(4)
+  tab.type("Cold plate", "-45")
+  tab.click("60×")
+  for number in 1..=20 {
+    bar = css(".layer:nth-of-type({number})")
+    below = css(".layer:nth-of-type({number - 1})")
+    if number % 2 == 1 { tab.hover(bar) } else { tab.press_in(below, "up") }
+    for _ in 0..2 {
+      wait(500ms)
+      expect tab.texts(css("p, [role=tooltip]")).has(tab.name_of(bar))
+    }
+  }
+}
+
 test "the voltage moves the limits, and the bars between them change state" {
   tab = open_settled()
   expect text_of(tab, ".limit text") == "trails 4.0× | fog 7.7×"
