@@ -1,6 +1,10 @@
-.layers { display: grid; grid-template-rows: auto auto 1fr; }
-.summary { margin: 0 0 0.3rem; font-size: 0.85rem; }
+.layers { display: grid; grid-template-rows: auto auto 1fr auto; }
+.summary { margin: 0; font-size: 0.85rem; }
 svg { width: 100%; max-height: 20rem; align-self: center; overflow: visible; }
+
+/* Each has room for two lines, so that the bars don't move from under the pointer. */
+.summary, .readout { min-height: 2lh; }
+.readout { margin: 0.3rem 0 0; font-size: 0.8rem; font-variant-numeric: tabular-nums; color: var(--muted-foreground); }
 
 text { font-size: 10px; fill: var(--muted-foreground); }
 .height, .beam-label { text-anchor: end; }
@@ -9,7 +13,7 @@ text { font-size: 10px; fill: var(--muted-foreground); }
 .beam-label { fill: rgb(255 244 214 / 0.75); }
 
 .row { fill: transparent; }
-.layer:is(:hover, :focus-visible) .row { fill: rgb(255 255 255 / 0.08); }
+.current .row { fill: rgb(255 255 255 / 0.12); }
 .vapor-thin { fill: #3a4b60; }
 .vapor-swept { fill: var(--field); }
 .vapor-ready { fill: var(--sensitive); }

@@ -41,7 +41,14 @@ fn where_trails_form(reading: Reading) -> Text {
   }
 }
 
-// Tab stops at this layer alone, and the arrow keys go to the others.
+fn describe(layer: Layer) -> Text {
+  heights = "{format.height(layer)}–{format.height(layer + 1)} cm"
+  temperature = format.celsius(session.afternoon.chamber.air.temperatures[layer])
+  saturation = format.times(session.reading.saturations[layer])
+  "{heights}: {temperature}, {saturation}, {meaning(session.reading.state(layer))}"
+}
+
+// This layer's figures are under the chart. Tab stops at it alone, and the arrows go to the others.
 var current_layer: Layer = beam_start
 
 // The keys count from the top of the drawing, and the layers from its bottom.
@@ -67,6 +74,7 @@ pub view LayersPanel() {
       for layer in 0..layer_count { <Bar layer={layer}/> }
       <Limits/>
     </svg>
+    <p class="readout">{describe(@current_layer)}</p>
   </section>
 }
 
@@ -98,17 +106,16 @@ view Bar(layer: Layer) {
   live state = session.reading.state(layer)
 
   y = y_of(layer + 1)
-  heights = "{format.height(layer)}–{format.height(layer + 1)} cm"
-  tip = "{heights}: {format.celsius(@temperature)}, {format.times(@saturation)}, {meaning(@state)}"
 
   <g
     id="layer-{layer}"
     class="layer"
+    class.current={layer == @current_layer}
     role="img"
-    aria-label={tip}
-    data-tip={tip}
+    aria-label={describe(layer)}
     tabindex={if layer == @current_layer { 0 } else { -1 }}
     on.focus={@current_layer = layer}
+    on.pointerenter={@current_layer = layer}
   >
     <rect class="row" x={left - 10.0} y={y} width={chart_width + 10.0} height={row_height}/>
     <rect

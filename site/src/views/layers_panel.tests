@@ -1,4 +1,4 @@
-import test_tabs { BrowserTab, css, role, wait }
+import test_tabs { BrowserTab, css, wait }
 import ../page_helpers { open_paused, skip, text_of }
 
 with test_tabs
@@ -13,16 +13,16 @@ fn open_settled() -> BrowserTab {
   tab
 }
 
-fn tip_of(tab: BrowserTab, selector: Str) -> Text {
-  tab.attribute(css(selector), "data-tip") else panic("no tip")
+fn readout_of(tab: BrowserTab, selector: Str) -> Text {
+  tab.hover(css(selector))
+  text_of(tab, ".readout")
 }
 
 // By hand, layer 4 lies 5/21 of the way from the plate to the lid. That's −15.7 °C, where the air
 // holds 3.51 times what it does at the plate. The vapor there is 21.7 times that, which is 6.18×.
-test "a layer's bar and its tip show its settled temperature and vapor" {
+test "a layer's bar and its readout show its settled temperature and vapor" {
   tab = open_settled()
-  expect tab.attribute(css(fifth_layer), "data-tip")
-    == "2.0–2.5 cm: −15.7 °C, 6.1×, ready for trails"
+  expect readout_of(tab, fifth_layer) == "2.0–2.5 cm: −15.7 °C, 6.1×, ready for trails"
   width = tab.attribute(css("{fifth_layer} .vapor"), "width")?.to_float() else panic("no width")
   expect width.is_near(6.18 * 20.0, 0.5)
   expect tab.attribute(css("{fifth_layer} .vapor"), "y") == "169"
@@ -30,22 +30,21 @@ test "a layer's bar and its tip show its settled temperature and vapor" {
   expect tab.count(css(".vapor-ready")) == 8
 }
 
-test "a layer's tip says what a particle would meet there" {
+test "a layer's readout says what a particle would meet there" {
   tab = open_paused()
-  expect tip_of(tab, ".layer:nth-of-type(1)").ends_with(", too thin for trails")
+  expect readout_of(tab, ".layer:nth-of-type(1)").ends_with(", too thin for trails")
   tab.type("Clearing voltage", "600")
-  expect tip_of(tab, fifth_layer).ends_with(", trails are swept away")
+  expect readout_of(tab, fifth_layer).ends_with(", trails are swept away")
   tab.type("Clearing voltage", "0")
   skip(tab, 5)
-  expect tip_of(tab, fifth_layer).ends_with(", fog")
+  expect readout_of(tab, fifth_layer).ends_with(", fog")
 }
 
-test "the keyboard reaches each layer's tip, through one stop of the Tab key" {
+test "the keyboard reaches each layer's figures, through one stop of the Tab key" {
   tab = open_settled()
   tab.press_in("Clearing voltage", "tab")
   for _ in 0..2 { tab.press("up") }
-  wait(500ms)
-  expect tab.texts(role(:tooltip)) == ["2.0–2.5 cm: −15.7 °C, 6.1×, ready for trails"]
+  expect text_of(tab, ".readout") == "2.0–2.5 cm: −15.7 °C, 6.1×, ready for trails"
 
   for _ in 0..20 { tab.press("down") }
   for layer in 1..=20 {
