@@ -40,3 +40,22 @@ test "fog is drawn where it formed" {
   // With no field, everything past 4× is fog, and a wet felt keeps that from 0.5 to 4.5 cm.
   expect (tab.attribute(css("path.fog"), "d") else "").ends_with("M600 -1V-9h-30V-1Z")
 }
+
+test "an estimate above 60 a minute is still on the chart" {
+  tab = open_paused()
+  tab.click("New afternoon")
+  tab.click("From room temperature")
+  tab.type("Afternoon number", "61")
+  tab.click("Begin")
+  tab.click("Pause")
+  tab.type("Warm lid", "44")
+  tab.type("Cold plate", "-38")
+  tab.type("Alcohol supply", "8")
+  tab.type("Clearing voltage", "160")
+  skip(tab, 10)
+
+  // There were 29 trails in the 25 seconds before the fog.
+  expect points(tab, ".estimate").last() == "600,-696"
+  expect tab.attribute(css(".rates"), "viewBox") == "0 -800 7200 800"
+  expect tab.texts(css(".second + .scale span")) == ["80", "40", "0"]
+}
