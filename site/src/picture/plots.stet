@@ -28,3 +28,11 @@ pub fn range_points(samples: [Sample]) -> List<Text> {
   rate_points(samples, estimate => estimate.high)
     + rate_points(samples, estimate => estimate.low).reversed()
 }
+
+// The top of the rate's chart. That's 60 a minute, unless an estimate needs more room.
+pub fn highest_rate(samples: [Sample]) -> Int {
+  claim every sample in samples { (sample.estimate?.rate else 0) <= result }
+  claim result == 600 or any sample in samples { (sample.estimate?.rate else 0) > result - 200 }
+
+  600
+}

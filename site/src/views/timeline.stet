@@ -4,11 +4,8 @@ import ../model/afternoon { length }
 import ../model/air { layer_count }
 import ../model/particles { true_rate }
 import ../model/space { beam_end, beam_start }
-import ../picture/plots { bands_path, range_points, rate_points }
+import ../picture/plots { bands_path, highest_rate, range_points, rate_points }
 import ../session
-
-// The top of the rate's chart, in tenths of a trail a minute.
-const highest_rate = 600
 
 live samples = session.afternoon.samples
 
@@ -73,6 +70,7 @@ view Spells() {
 }
 
 view Rates() {
+  live top = highest_rate(@samples)
   live range = range_points(@samples).join(" ")
   live estimated = rate_points(@samples, estimate => estimate.rate).join(" ")
   live uncorrected = rate_points(@samples, estimate => estimate.uncorrected_rate).join(" ")
@@ -86,16 +84,16 @@ view Rates() {
     </ul>
   </header>
   <div class="scale" aria-hidden="true">
-    <span>"{highest_rate / 10}"</span><span>"{highest_rate / 20}"</span><span>"0"</span>
+    <span>"{@top / 10}"</span><span>"{@top / 20}"</span><span>"0"</span>
   </div>
   <svg
     class="rates"
-    viewBox="0 {-highest_rate} {length} {highest_rate}"
+    viewBox="0 {-@top} {length} {@top}"
     preserveAspectRatio="none"
     role="img"
     aria-label="The estimated rate, over time"
   >
-    <line class="grid" x2={length} y1={-highest_rate / 2} y2={-highest_rate / 2}/>
+    <line class="grid" x2={length} y1={-@top / 2} y2={-@top / 2}/>
     <polygon class="range" points={@range}/>
     <polyline class="uncorrected" points={@uncorrected}/>
     <polyline class="estimate" points={@estimated}/>
@@ -103,7 +101,7 @@ view Rates() {
       truth = true_rate(session.afternoon.number) * 10
       <line class="truth" x2={length} y1={-truth} y2={-truth}/>
     }
-    <Now from={-highest_rate}/>
+    <Now from={-@top}/>
   </svg>
 }
 
