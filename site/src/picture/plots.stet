@@ -34,5 +34,6 @@ pub fn highest_rate(samples: [Sample]) -> Int {
   claim every sample in samples { (sample.estimate?.rate else 0) <= result }
   claim result == 600 or any sample in samples { (sample.estimate?.rate else 0) > result - 200 }
 
-  600
+  highest = samples.map(sample => sample.estimate?.rate else 0).max() else 0
+  max(600, highest.ceil_div(200) * 200)
 }
