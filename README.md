@@ -9,13 +9,21 @@ It's a web page with no server, written in Stet. Stet's pages are experimental, 
     stet prove          # proves the claims
     stet release        # writes the site to site/dist
 
+## Questions for the owner
+
+- Should an unfinished afternoon survive a reload? Today the browser only asks before leaving, and a phone may not.
+- Should a felt that's about to overfill be foreseen? From room temperature at 30 °C, −30 °C, 15 mL/h and 160 V, the advice is to wait until the felt drips at 2:03:30, and no trail ever forms. A fog can be called clearing just before that too.
+- Should "Fog is coming" allow for a felt that dries first? At 40 °C, −30 °C, 0 mL/h and 160 V it's said for three minutes, and trails come in its place.
+- Should a passing fog have words of its own? Turning the lid and the plate well down together chills the vapor that's in the air, and that fog is called clearing from the moment it forms.
+
 ## Using it
 
 The chamber is yours from two o'clock until four. It's working when you arrive, but its felt is drying and its ice won't last.
 
 - Adjust the **warm lid**, **cold plate**, **alcohol supply** and **clearing voltage**, and add dry ice when there's room. The console names what's wrong and marks the control to turn. There's one bottle of alcohol and two spare blocks of ice, which is enough if you're careful.
 - Run the clock at 1×, 10× or 60×, or skip five minutes. Pausing holds the trails still, to be looked at from the side or from above.
-- At four, a report sets your estimate beside the true rate. The browser keeps your last 20 results. An unfinished afternoon isn't kept over a reload.
+- Point at a bar in **Vapor by layer**, or Tab to the chart and use the arrows, to read that layer's temperature and vapor.
+- At four, a report sets your estimate beside the true rate. The browser keeps your last 20 results. An unfinished afternoon isn't kept, so the browser asks before you leave one.
 - **New afternoon** also offers a chamber at room temperature, and one that's been left in a fog. Afternoons with the same number get the same particles, so a link such as `?afternoon=417` lets friends compare.
 
 ## What the brief left open
@@ -23,6 +31,8 @@ The chamber is yours from two o'clock until four. It's working when you arrive, 
 - **Concentrated enough** is four times saturation. A field above 200 V raises that. From 8.5 times the vapor is fog, and stray ions or a dripping felt bring that down.
 - **Sensitive** means that every layer in the lamp's beam, from 1 to 3 cm, can hold a trail. Every particle crosses the beam. A patchy chamber still shows some trails, but it misses an unknown share, so neither its time nor its trails are counted.
 - **Fog is coming** is what a blank or patchy chamber is told when waiting would end in fog, along with the control to turn. That time is logged as faded. The console judges by where the air is heading now, with the felt as wet as it is or is going to get, and within 0.12 times saturation of the fog limit it warns to be safe. It doesn't foresee trouble that comes only later, from a felt that overfills or ice that runs low, though it does name a felt that's dripping already. Nor does it foresee a passing fog that clears by itself, or that a felt may dry before its fog can form.
+- **The fog is clearing** is said only when that same forecast has no fog in it. Otherwise the cause is named.
+- **The felt is drying too fast** is said in place of advice to wait, when ten more minutes would leave the felt too dry for trails. This errs toward asking for alcohol, so trails may come for a while anyway. A bottle that runs out isn't foreseen, and with an empty one the advice is still to wait.
 - The model is for practice. It has one dimension and no drafts, and its numbers are plausible but not measured. Trails stay on the screen for longer than the clock would allow, so that they can be seen at speed.
 
 ## The rules, and how they're kept
@@ -33,7 +43,7 @@ The chamber is yours from two o'clock until four. It's working when you arrive, 
 
 **Changing the controls never changes which particles arrive.** It's proved that each second's particles are a function of the afternoon's number and that second, and that turning a control or adding ice changes neither. That they arrive at the stated true rate is only tested.
 
-**The estimated rate excludes insensitive time, and has no figure until there's sensitive time.** It's proved that a second and its particles are counted just when the chamber is sensitive, that the rate is those trails over those seconds to the nearest tenth, that an insensitive second never moves it, and that there's no estimate exactly when there has been no sensitive second. The corrected count and the percentage of sensitive time are proved in the same way. The timeline is proved to have a sample for each half minute, which holds the estimate and the ready and foggy layers of that moment, and never changes. The likely range is only tested, over 400 afternoons, and so is how the page shows and draws these figures.
+**The estimated rate excludes insensitive time, and has no figure until there's sensitive time.** It's proved that a second and its particles are counted just when the chamber is sensitive, that the rate is those trails over those seconds to the nearest tenth, that an insensitive second never moves it, and that there's no estimate exactly when there has been no sensitive second. The corrected count and the percentage of sensitive time are proved in the same way. The timeline is proved to have a sample for each half minute, which holds the estimate and the ready and foggy layers of that moment, and never changes. Its scale is proved to have room for every estimate, though the likely range may run off it. That range is only tested, over 400 afternoons, and so is how the page shows and draws these figures.
 
 These are proved too:
 
@@ -42,10 +52,11 @@ These are proved too:
 - No alcohol is made or lost, and ice that has gone never comes back.
 - The logbook's spells have no gap or overlap, and each second is logged under what the console says of it. Their seconds, sensitive seconds and trails add up to the tally's, and the report's losses add up to the insensitive time, with the worst first.
 - The diagnosis agrees with whether the chamber is sensitive or foggy. It never calls a wet felt dry, asks for ice while the plate can hold its setting, or calls the voltage too high at 200 V or less, or too low at 120 V or more.
-- Its advice can always be followed: the control has room to turn that way, or the block fits. An insensitive chamber goes without advice only if the bottle is empty or no spare block is left.
+- Its advice can always be followed: the control has room to turn that way, or the block fits. It never turns down a plate that the ice can't hold, or a supply whose bottle is empty. An insensitive chamber goes without advice only if the bottle is empty or no spare block is left.
 - Waiting is never the advice when the air would settle into fog with the felt as wet as it is now. A blank or patchy chamber is then told that fog is coming, and given a control to turn.
+- The plate or the vapor is waited for only when the air would settle rich enough for trails, with the felt as wet as it is now.
 
-That the air really settles as forecast is only tested, and so is the forecast for a felt that's getting wetter or is dripping: from thousands of settings, a test waits when it's told to, and expects no lasting fog. That fog isn't foretold needlessly, and that the diagnosis names the most useful cause, are only tested too. From thousands of settings, a test does as the console says, and expects the trails back within half an hour. The early warnings, the spread of heat and vapor, the shapes of the tracks, the clock, the charts and the notebook are only tested as well. That no second is run after four is checked on every call.
+That the air really settles as forecast is only tested, and so is the forecast for a felt that's drying, getting wetter or dripping: from thousands of settings, a test waits when it's told to, and expects no lasting fog, and trails in a chamber that had faded. That fog isn't foretold needlessly, and that the diagnosis names the most useful cause, are only tested too. At every lid and plate that work, a test lets the felt dry or the ice go, and expects that to be named. From thousands of settings, a test does as the console says, and expects the trails back within half an hour. The early warnings, the spread of heat and vapor, the shapes of the tracks, the clock, the drawing of the charts and the notebook are only tested as well. That no second is run after four is checked on every call.
 
 A proof says nothing of a call that panics, as on an overflow. Those about the picture also rest on Stet's experimental model of a page.
 
@@ -58,4 +69,4 @@ A proof says nothing of a call that panics, as on an overflow. Those about the p
 | picture/ | The camera, the canvas's painting with its claims, and the timeline's paths |
 | views/ | The panels and dialogs, each beside its styles |
 
-Of Stet's own parts, the page uses the look, icons, dialog, tooltips and extra/data_table. It leaves tabs, since the viewpoints move one camera and have no panels, and shortcuts, since there are few controls and the keyboard reaches them all. It leaves toasts too, since advice has to stay for as long as its cause does.
+Of Stet's own parts, the page uses the look, icons, dialog, tooltips, list_keys and extra/data_table. The layers have a line of figures in place of tooltips, which keep the words that they opened with. The page leaves tabs, since the viewpoints move one camera and have no panels, and shortcuts, since there are few controls and the keyboard reaches them all. It leaves toasts too, since advice has to stay for as long as its cause does.
