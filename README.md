@@ -9,13 +9,6 @@ It's a web page with no server, written in Stet. Stet's pages are experimental, 
     stet prove          # proves the claims
     stet release        # writes the site to site/dist
 
-## Questions for the owner
-
-- Should an unfinished afternoon survive a reload? Today the browser only asks before leaving, and a phone may not.
-- Should a felt that's about to overfill be foreseen? From room temperature at 30 °C, −30 °C, 15 mL/h and 160 V, the advice is to wait until the felt drips at 2:03:30, and no trail ever forms. A fog can be called clearing just before that too.
-- Should "Fog is coming" allow for a felt that dries first? At 40 °C, −30 °C, 0 mL/h and 160 V it's said for three minutes, and trails come in its place.
-- Should a passing fog have words of its own? Turning the lid and the plate well down together chills the vapor that's in the air, and that fog is called clearing from the moment it forms.
-
 ## Using it
 
 The chamber is yours from two o'clock until four. It's working when you arrive, but its felt is drying and its ice won't last.
@@ -25,6 +18,30 @@ The chamber is yours from two o'clock until four. It's working when you arrive, 
 - Point at a bar in **Vapor by layer**, or Tab to the chart and use the arrows, to read that layer's temperature and vapor.
 - At four, a report sets your estimate beside the true rate. The browser keeps your last 20 results. An unfinished afternoon isn't kept, so the browser asks before you leave one.
 - **New afternoon** also offers a chamber at room temperature, and one that's been left in a fog. Afternoons with the same number get the same particles, so a link such as `?afternoon=417` lets friends compare.
+
+## Drills
+
+Check **Drill** under New afternoon, with any start, or follow a link such as `?afternoon=417&drill=1`. Five mishaps then strike, one in each quarter hour that begins at 2:10, 2:30, 2:50, 3:10 and 3:30. The afternoon's number decides each one's second and kind, and kinds may repeat. The particles are those of the ordinary afternoon.
+
+| Mishap | While it stands |
+|-|-|
+| The heater has cut out | The lid can't be held above 10 °C |
+| The ice has slipped | The plate can't be held below −10 °C, even with more ice |
+| The tube is blocked | Nothing leaves the bottle |
+| A lead has come off | The chamber gets 0 V |
+
+- The sliders keep their settings, and the instruments show what's really happening. Until four, the console says only Sensitive, Patchy, Blank or Foggy, and the logbook and the timeline give no causes and join spells that look alike.
+- A **check** mends every standing mishap of its kind, or else is a wrong check. A mishap stands from the second at which it's reported to have struck, so a check in that second finds it.
+- **Ask the console** gives that moment's diagnosis, which stays until the next question. It names the oldest standing mishap if there is one, and mends nothing.
+- A mishap that's found earns 20, less 1 for each whole minute that it stood, but at least 5. Each wrong check and each question costs 5. The **score** is that sum, shown as 0 while it's negative, so later points pay off the shortfall first.
+- At four, the report, the timeline and the logbook show it all, and the console names any mishap that's still standing. An insensitive second in which mishaps stood is put down to the oldest. **That isn't always the whole cause:** a later mishap, a poor setting or an empty tray may have done as much, or all of it. The time that the chamber takes to recover after a check goes under the ordinary causes.
+
+## Limits
+
+- An unfinished afternoon doesn't survive a reload. The browser only asks before leaving, and a phone may not.
+- A felt that's about to overfill isn't foreseen. From room temperature at 30 °C, −30 °C, 15 mL/h and 160 V, the advice is to wait until the felt drips at 2:03:30, and no trail ever forms. A fog can be called clearing just before that too.
+- "Fog is coming" doesn't allow for a felt that dries first. At 40 °C, −30 °C, 0 mL/h and 160 V it's said for three minutes, and trails come in its place.
+- A passing fog has no words of its own. Turning the lid and the plate well down together chills the vapor that's in the air, and that fog is called clearing from the moment it forms.
 
 ## What the brief left open
 
