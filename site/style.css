@@ -15,6 +15,7 @@
   --sensitive: #6fe0ee;
   --faded: #f2b655;
   --foggy: #c3b9e8;
+  --mishap: #ff8a94;
 
   --warm: #ff9166;
   --cold: #77b4ff;
@@ -35,6 +36,7 @@
 .look-sensitive { --look: var(--sensitive); }
 .look-faded { --look: var(--faded); }
 .look-foggy { --look: var(--foggy); }
+.look-mishap { --look: var(--mishap); }
 
 .console { max-width: 96rem; margin: 0 auto; padding: 0.9rem 1.25rem 2rem; }
 

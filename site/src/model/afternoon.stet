@@ -106,7 +106,8 @@ pub fn Afternoon.run_a_second(edit self) -> List<Particle> {
   claim result == arrivals(@number, old @tally.seconds)
   claim @number == old @number and @tally.seconds == old @tally.seconds + 1
   claim @controls == old @controls and @chamber.follows(old @chamber, @controls)
-  claim @has_kept_samples(old @samples) and @logbook.has_logged(@finding(), old @logbook)
+  claim @has_kept_samples(old @samples)
+    and @logbook.has_logged(@finding().look, :finding(@finding()), old @logbook)
   claim if @reading().condition() == :sensitive {
     @tally.sensitive_seconds == old @tally.sensitive_seconds + 1
       and @tally.trails == old @tally.trails + result.size
@@ -139,7 +140,8 @@ fn Afternoon.record_second(edit self, finding: Finding) -> List<Particle> {
     arrived: @arrived,
   })
 
-  claim @has_kept_samples(old @samples) and @logbook.has_logged(finding, old @logbook)
+  claim @has_kept_samples(old @samples)
+    and @logbook.has_logged(finding.look, :finding(finding), old @logbook)
   claim @tally.seconds == old @tally.seconds + 1
   claim @tally.sensitive_seconds
     == old @tally.sensitive_seconds + if finding == :working { 1 } else { 0 }
@@ -152,10 +154,10 @@ fn Afternoon.record_second(edit self, finding: Finding) -> List<Particle> {
   prove arrived_by(@number, second + 1) == @arrived + particles.size
   if finding == :working {
     @tally.add_sensitive_second(particles.size)
-    @logbook.add_second(second, finding, particles.size)
+    @logbook.add_second(second, finding.look, :finding(finding), particles.size)
   } else {
     @tally.add_insensitive_second()
-    @logbook.add_second(second, finding, 0)
+    @logbook.add_second(second, finding.look, :finding(finding), 0)
   }
 
   @arrived += particles.size

@@ -1,10 +1,16 @@
 import ./findings { Look, Remedy }
 import ./helpers { well_set }
+import ./logbook { Spell }
 import ./particles { true_rate }
 import ./trails { condense }
 
 fn run_until(edit afternoon: Afternoon, minute: Int) {
   while afternoon.tally.seconds < minute * 60 { _ = afternoon.run_a_second() }
+}
+
+fn finding_of(spell: Spell) -> Finding {
+  :finding(finding) = spell.cause else panic("only a drill has mishaps")
+  finding
 }
 
 test "each start is as its description says" {
@@ -17,7 +23,7 @@ test "left alone, a running chamber dries and then warms" {
   var afternoon = Afternoon(1, :running)
   run_until(edit afternoon, 120)
   expect afternoon.is_over()
-  expect afternoon.logbook.spells.map(spell => (spell.start / 60, spell.finding))
+  expect afternoon.logbook.spells.map(spell => (spell.start / 60, finding_of(spell)))
     == [(0, :working), (10, :dry_felt), (45, :low_ice)]
 }
 
@@ -31,7 +37,9 @@ test "settings that only just work aren't blamed when the felt dries and the ice
 
   afternoon.turn(:supply, 0)
   run_until(edit afternoon, 120)
-  expect afternoon.logbook.spells.filter(spell => spell.start > 20 * 60).map(spell => spell.finding)
+  expect afternoon.logbook.spells
+      .filter(spell => spell.start > 20 * 60)
+      .map(spell => finding_of(spell))
     == [:dry_felt, :low_ice]
 }
 
@@ -55,7 +63,7 @@ fn from_room_temperature(controls: Controls) -> Afternoon {
 
 // When each spell began, how it's logged, and what was advised.
 fn advice_given(afternoon: Afternoon) -> List<(Int, Look, Remedy)> {
-  afternoon.logbook.spells.map(spell => (spell.start, spell.finding.look, spell.finding.remedy))
+  afternoon.logbook.spells.map(spell => (spell.start, spell.look, finding_of(spell).remedy))
 }
 
 test "the time before a fog is logged as faded, under the advice that would have prevented it" {
@@ -79,7 +87,7 @@ test "turning the voltage up in time prevents the fog" {
 test "good settings are waited for" {
   var afternoon = from_room_temperature(well_set)
   run_until(edit afternoon, 10)
-  expect afternoon.logbook.spells.map(spell => (spell.start, spell.finding))
+  expect afternoon.logbook.spells.map(spell => (spell.start, finding_of(spell)))
     == [(0, :cooling), (142, :settling), (335, :working)]
 }
 
@@ -87,7 +95,7 @@ test "settings aren't called good when the felt will dry before a trail can form
   var afternoon = from_room_temperature(Controls { lid: 35, plate: -22, supply: 1, volts: 160 })
   run_until(edit afternoon, 30)
   expect afternoon.tally.sensitive_seconds == 0
-  expect afternoon.logbook.spells.all(spell => spell.finding.remedy == :turn_up(:supply))
+  expect afternoon.logbook.spells.all(spell => finding_of(spell).remedy == :turn_up(:supply))
 }
 
 test "a chamber that's sensitive on its way to fog still counts its trails" {

@@ -1,9 +1,18 @@
 // The afternoon so far, as one spell after another.
-import ./findings { Finding }
+import ./causes { Cause, all_causes }
+import ./findings { Look }
 
-pub data Spell { start: Int, seconds: Size, finding: Finding, trails: Size }
+pub data Spell { start: Int, seconds: Size, look: Look, cause: Cause, trails: Size }
 
 spec fn Spell.end(self) -> Int { @start + @seconds }
+
+// A finding has one look. A mishap may fade the chamber or fog it, and is blamed for nothing else.
+pub spec fn can_cause(cause: Cause, look: Look) -> Bool {
+  match cause {
+    :finding(finding) => look == finding.look
+    :mishap(_) => look != :sensitive
+  }
+}
 
 pub type Logbook { pub readonly spells: List<Spell> = [] }
   // The spells follow each other from two o'clock, with no gap or overlap.
@@ -11,7 +20,8 @@ pub type Logbook { pub readonly spells: List<Spell> = [] }
     spell.seconds > 0 and spell.start == if index == 0 { 0 } else { @spells[index - 1].end() }
   }
   claim @seconds() == (@spells.last()?.end() else 0)
-  claim every spell in @spells { spell.finding == :working or spell.trails == 0 }
+  claim every spell in @spells { spell.look == :sensitive or spell.trails == 0 }
+  claim every spell in @spells { can_cause(spell.cause, spell.look) }
 
 pub fn Logbook.new() -> Logbook {
   claim result.spells.is_empty()
@@ -23,28 +33,29 @@ pub spec fn Logbook.seconds(self) -> Int { @spells.sum(spell => spell.seconds) }
 pub spec fn Logbook.trails(self) -> Int { @spells.sum(spell => spell.trails) }
 
 pub spec fn Logbook.sensitive_seconds(self) -> Int {
-  @spells.sum(spell => if spell.finding == :working { spell.seconds } else { 0 })
+  @spells.sum(spell => if spell.look == :sensitive { spell.seconds } else { 0 })
 }
 
-// One more second is put down to this finding, and none is moved from one finding to another.
-pub spec fn Logbook.has_logged(self, finding: Finding, earlier: Logbook) -> Bool {
-  @spells.last()?.finding == finding and every cause: Finding {
-    @time_under(cause) == earlier.time_under(cause) + if cause == finding { 1 } else { 0 }
+// One more second is put down to this cause, and none is moved from one cause to another.
+pub spec fn Logbook.has_logged(self, look: Look, cause: Cause, earlier: Logbook) -> Bool {
+  @spells.last()?.look == look and @spells.last()?.cause == cause and every other: Cause {
+    @time_under(other) == earlier.time_under(other) + if other == cause { 1 } else { 0 }
   }
 }
 
-spec fn Logbook.time_under(self, finding: Finding) -> Int {
-  @spells.sum(spell => if spell.finding == finding { spell.seconds } else { 0 })
+spec fn Logbook.time_under(self, cause: Cause) -> Int {
+  @spells.sum(spell => if spell.cause == cause { spell.seconds } else { 0 })
 }
 
-pub fn Logbook.add_second(edit self, second: Int, finding: Finding, trails: Size) {
-  proved require second == @seconds() and (finding == :working or trails == 0)
-  claim @has_logged(finding, old self)
+pub fn Logbook.add_second(edit self, second: Int, look: Look, cause: Cause, trails: Size) {
+  proved require second == @seconds() and can_cause(cause, look)
+  proved require look == :sensitive or trails == 0
+  claim @has_logged(look, cause, old self)
   claim @seconds() == old @seconds() + 1 and @trails() == old @trails() + trails
-  claim @sensitive_seconds() == old @sensitive_seconds() + if finding == :working { 1 } else { 0 }
+  claim @sensitive_seconds() == old @sensitive_seconds() + if look == :sensitive { 1 } else { 0 }
 
-  if @spells.last()?.finding != finding {
-    @spells.push(Spell { start: second, seconds: 1, finding, trails })
+  if @spells.last()?.look != look or @spells.last()?.cause != cause {
+    @spells.push(Spell { start: second, seconds: 1, look, cause, trails })
     return
   }
 
@@ -53,43 +64,45 @@ pub fn Logbook.add_second(edit self, second: Int, finding: Finding, trails: Size
   spell.trails += trails
 }
 
-pub data Loss { key finding: Finding, seconds: Int }
+pub data Loss { cause: Cause, seconds: Int }
 
 // Where the insensitive time went, with the worst cause first.
 pub fn Logbook.losses(self) -> List<Loss> {
   claim result.sum(loss => loss.seconds) == @seconds() - @sensitive_seconds()
   claim every loss in result {
-    loss.finding != :working and loss.seconds == @time_under(loss.finding) and loss.seconds > 0
+    loss.cause != :finding(:working)
+      and loss.seconds == @time_under(loss.cause)
+      and loss.seconds > 0
   }
 
   claim every index in 1..result.size { result[index - 1].seconds >= result[index].seconds }
 
-  totals = Finding.all.map(finding => Loss { finding, seconds: @seconds_of(finding) })
-  lost = totals.filter(loss => loss.finding != :working and loss.seconds > 0)
-  proof findings_share_the_time(self)
+  totals = all_causes.map(cause => Loss { cause, seconds: @seconds_of(cause) })
+  lost = totals.filter(loss => loss.cause != :finding(:working) and loss.seconds > 0)
+  proof causes_share_the_time(self)
   prove every loss in totals { loss.seconds >= 0 }
   prove totals.sum(loss => loss.seconds) == @seconds()
-  prove totals.sum(loss => if loss.finding == :working { loss.seconds } else { 0 })
+  prove totals.sum(loss => if loss.cause == :finding(:working) { loss.seconds } else { 0 })
     == @sensitive_seconds()
   prove lost.sum(loss => loss.seconds) == @seconds() - @sensitive_seconds()
   lost.sorted_by(loss => -loss.seconds)
 }
 
-// Adding the time up finding by finding comes to the same as adding it up spell by spell.
-proof fn findings_share_the_time(logbook: Logbook) {
-  claim Finding.all.sum(finding => logbook.time_under(finding)) == logbook.seconds()
+// Adding the time up cause by cause comes to the same as adding it up spell by spell.
+proof fn causes_share_the_time(logbook: Logbook) {
+  claim all_causes.sum(cause => logbook.time_under(cause)) == logbook.seconds()
 
   sum_by_rows_or_columns(
-    Finding.all,
+    all_causes,
     logbook.spells,
-    (finding, spell) => if spell.finding == finding { spell.seconds } else { 0 },
-    finding => logbook.time_under(finding),
+    (cause, spell) => if spell.cause == cause { spell.seconds } else { 0 },
+    cause => logbook.time_under(cause),
     spell => spell.seconds,
   )
 }
 
-fn Logbook.seconds_of(self, finding: Finding) -> Int {
-  claim result == @time_under(finding)
+fn Logbook.seconds_of(self, cause: Cause) -> Int {
+  claim result == @time_under(cause)
 
-  @spells.sum(spell => if spell.finding == finding { spell.seconds } else { 0 })
+  @spells.sum(spell => if spell.cause == cause { spell.seconds } else { 0 })
 }

@@ -13,9 +13,9 @@ fn Entry.new(spell: Spell) -> Entry {
   Entry {
     start: spell.start,
     seconds: spell.seconds,
-    look: spell.finding.look,
-    cause: spell.finding.title,
-    trails: if spell.finding == :working { spell.trails } else { none },
+    look: spell.look,
+    cause: spell.cause.title(),
+    trails: if spell.look == :sensitive { spell.trails } else { none },
   }
 }
 

@@ -67,9 +67,14 @@ view Losses() {
 
   <h3>"Where the time went"</h3>
   <ul>
-    for loss in @losses {
-      <li class="look-{loss.finding.look.name}">
-        <span>{loss.finding.title}</span>
+    for loss in @losses key loss.cause {
+      <li
+        class={match loss.cause {
+          :finding(finding) => "look-{finding.look.name}"
+          :mishap(_) => "look-mishap"
+        }}
+      >
+        <span>{loss.cause.title()}</span>
         <span>{format.duration(loss.seconds)}</span>
         <div class="share" style.width="{F64(loss.seconds * 100) / F64(length)}%"></div>
       </li>

@@ -59,11 +59,11 @@ view Spells() {
   >
     for spell in session.afternoon.logbook.spells key spell.start {
       <rect
-        class="look-{spell.finding.look.name}"
+        class="look-{spell.look.name}"
         x={spell.start}
         width={spell.seconds}
         height="1"
-        data-tip="From {format.clock(spell.start)}: {spell.finding.title}"
+        data-tip="From {format.clock(spell.start)}: {spell.cause.title()}"
       />
     }
   </svg>
