@@ -1,10 +1,17 @@
 // Everything that the console can say about the chamber, and what it advises in each case.
 import ./controls { Knob }
+import ./reading { Condition }
 
 pub type Remedy = nothing | wait | turn_up(Knob) | turn_down(Knob) | add_ice
 
 // A faded chamber is blank, or shows only pieces of trails.
 pub type Look = sensitive | faded | foggy
+
+pub table look_of(condition: Condition) -> Look {
+  :sensitive        => :sensitive
+  :patchy or :blank => :faded
+  :foggy            => :foggy
+}
 
 pub table Finding  | look: Look | title: Str                              | remedy: Remedy {
   working          | :sensitive | "Every particle leaves a trail"         | :nothing

@@ -32,15 +32,17 @@ pub fn watch_a_second(edit afternoon: Afternoon, edit sightings: List<Sighting>,
     and identical(sightings[..earlier], old sightings)
   claim every index, particle in particles {
     sighting = sightings[earlier + index]
-    sighting.is_of(particle, afternoon.reading()) and -1.0 <= sighting.progress <= 0.0
+    reading = Reading(afternoon.chamber, (old afternoon).applied_controls())
+    sighting.is_of(particle, reading) and -1.0 <= sighting.progress <= 0.0
   }
 
   // No trail is counted that isn't there to be seen.
   claim afternoon.tally.trails - old afternoon.tally.trails
     <= sightings[earlier..].count(sighting => sighting.trail is not none)
 
+  applied = afternoon.applied_controls()
   passed = afternoon.run_a_second()
-  reading = afternoon.reading()
+  reading = Reading(afternoon.chamber, applied)
   for done, particle in passed {
     invariant sightings.size == earlier + done and identical(sightings[..earlier], old sightings)
     invariant every index in 0..done { sightings[earlier + index].is_of(passed[index], reading) }
@@ -83,10 +85,11 @@ pub fn skip(edit afternoon: Afternoon, seconds: Size) -> List<Sighting> {
       == afternoon.arrived
         - arrived_by(afternoon.number, min(second, max(end - 19, old afternoon.tally.seconds)))
 
+    applied = afternoon.applied_controls()
     particles = afternoon.run_a_second()
     age = end - second
     if age >= skipped_trail_life { continue }
-    reading = afternoon.reading()
+    reading = Reading(afternoon.chamber, applied)
     progress = F64(age) / F64(skipped_trail_life)
     for particle in particles { sightings.push(Sighting(particle, reading, progress)) }
   }

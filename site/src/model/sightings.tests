@@ -47,3 +47,20 @@ test "a trail's age follows its progress, and it goes when that's complete" {
   grow_older(edit sightings, 0.25)
   expect sightings.map(sighting => sighting.age()) == [0, 500]
 }
+
+// The lead comes off drill 41 at 2:19:18. One particle passes in the second before that, and two in
+// the second after.
+test "a second has trails just when it's counted, even as a mishap changes the field" {
+  var afternoon = Afternoon(41, :running, is_drill: true), sightings = List<Sighting>()
+  afternoon.turn(:supply, 4)
+  afternoon.turn(:voltage, 600)
+  _ = skip(edit afternoon, 1_157)
+  if each(true, false) {
+    sightings = skip(edit afternoon, 2)
+  } else {
+    for _ in 0..2 { watch_a_second(edit afternoon, edit sightings, 4.0) }
+  }
+
+  expect sightings.map(sighting => sighting.trail is not none) == [false, true, true]
+  expect (afternoon.tally.sensitive_seconds, afternoon.tally.trails) == (1, 2)
+}
