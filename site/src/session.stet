@@ -3,6 +3,7 @@ import browser
 import router
 import ./model/afternoon { Afternoon }
 import ./model/controls { Knob }
+import ./model/findings { Remedy }
 import ./model/particles { AfternoonNumber }
 import ./model/sightings { Sighting, grow_older, skip, watch_a_second }
 import ./model/starts { Start }
@@ -33,8 +34,16 @@ pub var seconds_watched = 0.0
 
 pub live reading = @afternoon.reading()
 pub live condition = @reading.condition()
-pub live finding = @afternoon.finding()
+pub live diagnosis = @afternoon.diagnosis()
+pub live entries = @afternoon.entries()
 pub live is_over = @afternoon.is_over()
+
+// What the console marks among the controls.
+pub live remedy: Remedy = if @diagnosis?.cause is some(:finding(finding)) {
+  finding.remedy
+} else {
+  :nothing
+}
 
 fn number_in_address() -> AfternoonNumber? {
   AfternoonNumber.of(try (try router.query("afternoon")).to_int())

@@ -5,13 +5,14 @@ import ./chamber { Chamber }
 import ./controls { Controls, Knob }
 import ./diagnosis { diagnose, is_sound }
 import ./drill { Drill, Marks }
-import ./findings { Finding, Look, look_of }
-import ./logbook { Logbook, can_cause }
-import ./mishaps { MishapKind }
+import ./findings { Look, look_of }
+import ./logbook { Entry, Logbook, Loss, can_cause, shows_only_looks }
+import ./mishaps { Mishap, MishapKind }
 import ./particles { AfternoonNumber, Particle, arrivals }
 import ./reading { Band, Condition, Reading }
 import ./starts { Start, first_chamber, first_controls }
 import ./tally { Estimate, Tally }
+import ./warnings { Warning, warning }
 
 // The club has the chamber from two o'clock until four.
 pub const length = 2 * 60 * 60
@@ -30,6 +31,9 @@ fn Sample.new(reading: Reading, tally: Tally) -> Sample {
   }
 }
 
+pub data Diagnosis { cause: Cause, warning: Warning? }
+pub data Answer { second: Int, diagnosis: Diagnosis }
+
 // A check that mended nothing was a wrong one.
 pub data Check { second: Int, kind: MishapKind, mended: Size }
 
@@ -40,10 +44,11 @@ pub type Afternoon {
   pub readonly controls: Controls,
   pub readonly chamber: Chamber,
   pub readonly tally: Tally,
-  pub readonly logbook: Logbook,
   pub readonly samples: List<Sample>,
   // The particles that have passed, seen or not.
   pub readonly arrived: Size,
+  // These two would give a drill's mishaps away, so the page gets only what the methods hand out.
+  logbook: Logbook,
   drill: Drill?,
 }
   claim @tally.seconds <= length
@@ -117,10 +122,65 @@ fn Afternoon.cause_of(self, condition: Condition) -> Cause {
   :finding(diagnose(@chamber, @controls, condition))
 }
 
-pub fn Afternoon.finding(self) -> Finding {
-  claim is_sound(result, @chamber, @controls, @reading().condition())
+// The oldest standing mishap is named, even in a sensitive chamber. Otherwise the console finds
+// what it would in any afternoon.
+pub spec fn Afternoon.is_diagnosed_by(self, diagnosis: Diagnosis) -> Bool {
+  condition = @reading().condition()
+  match diagnosis.cause {
+    :mishap(kind) => @oldest_mishap() == kind and diagnosis.warning is none
+    :finding(finding) => @oldest_mishap() is none
+      and finding == diagnose(@chamber, @controls, condition)
+      and is_sound(finding, @chamber, @controls, condition)
+      and diagnosis.warning
+        == if condition == :sensitive { warning(@chamber, @controls) } else { none }
+  }
+}
 
-  diagnose(@chamber, @controls, @reading().condition())
+fn Afternoon.examine(self) -> Diagnosis {
+  claim @is_diagnosed_by(result)
+
+  cause = @cause_of(@reading().condition())
+
+  // While the chamber works there's nothing to mend, so the console looks ahead.
+  Diagnosis {
+    cause,
+    warning: if cause == :finding(:working) { warning(@chamber, @controls) } else { none },
+  }
+}
+
+// What the console says without being asked.
+pub fn Afternoon.diagnosis(self) -> Diagnosis? {
+  claim (result is none) == @is_drilling()
+  claim if result is some(diagnosis) { @is_diagnosed_by(diagnosis) }
+
+  if @is_drilling() { none } else { @examine() }
+}
+
+pub fn Afternoon.entries(self) -> List<Entry> {
+  claim if @is_drilling() {
+    result == @logbook.without_causes() and shows_only_looks(result)
+  } else {
+    result == @logbook.with_causes()
+  }
+
+  if @is_drilling() { @logbook.without_causes() } else { @logbook.with_causes() }
+}
+
+pub fn Afternoon.losses(self) -> List<Loss> {
+  claim if @is_drilling() { result.is_empty() } else { result == @logbook.losses() }
+
+  if @is_drilling() { [] } else { @logbook.losses() }
+}
+
+// A drill's mishaps are given out at four.
+pub fn Afternoon.mishaps(self) -> List<Mishap> {
+  claim if @is_over() and @drill is some(drill) {
+    result == drill.mishaps
+  } else {
+    result.is_empty()
+  }
+
+  if @is_over() and @drill is some(drill) { drill.mishaps } else { [] }
 }
 
 pub fn Afternoon.turn(edit self, knob: Knob, to: Int) {
@@ -155,6 +215,26 @@ pub fn Afternoon.check(edit self, kind: MishapKind) -> Check? {
   } else {
     none
   }
+}
+
+// A question is counted, and mends nothing. It too can be asked only in a drill, and only until
+// four.
+pub fn Afternoon.ask(edit self) -> Answer? {
+  claim identical(self, Afternoon { ..old self, drill: @drill })
+  claim (result is none) == not @is_drilling()
+  claim if result is none { identical(self, old self) }
+  claim if result is some(answer) and old @drill is some(earlier) and @drill is some(drill) {
+    drill.mishaps == earlier.mishaps
+      and drill.wrong_checks == earlier.wrong_checks
+      and drill.questions == earlier.questions + 1
+      and answer.second == @tally.seconds
+      and (old self).is_diagnosed_by(answer.diagnosis)
+  }
+
+  if not @is_drilling() { return none }
+  answer = Answer { second: @tally.seconds, diagnosis: @examine() }
+  if edit @drill is some(drill) { drill.count_question() }
+  answer
 }
 
 // Returns the particles that passed during the second. A mishap that strikes as it ends has no part

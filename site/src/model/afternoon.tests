@@ -1,6 +1,6 @@
 import ./alcohol { degree }
 import ./chamber { thickest_haze }
-import ./findings { Look, Remedy }
+import ./findings { Finding, Look, Remedy }
 import ./helpers { well_set }
 import ./logbook { Spell }
 import ./mishaps { Mishap, scheduled }
@@ -19,7 +19,7 @@ fn finding_of(spell: Spell) -> Finding {
 }
 
 test "each start is as its description says" {
-  expect Afternoon(1, :running).finding() == :working
+  expect Afternoon(1, :running).diagnosis()?.cause == :finding(:working)
   expect Afternoon(1, :warm).reading().condition() == :blank
   expect Afternoon(1, :foggy).reading().condition() == :foggy
 }
@@ -38,7 +38,7 @@ test "settings that only just work aren't blamed when the felt dries and the ice
   afternoon.turn(:plate, -25)
   afternoon.turn(:supply, 4)
   run_until(edit afternoon, 20)
-  expect afternoon.finding() == :working
+  expect afternoon.diagnosis()?.cause == :finding(:working)
 
   afternoon.turn(:supply, 0)
   run_until(edit afternoon, 120)
@@ -76,7 +76,7 @@ test "the time before a fog is logged as faded, under the advice that would have
   run_until(edit afternoon, 10)
   expect advice_given(afternoon)
     == [(0, :faded, :turn_up(:voltage)), (292, :foggy, :turn_up(:voltage))]
-  expect afternoon.finding() == :weak_field
+  expect afternoon.diagnosis()?.cause == :finding(:weak_field)
 }
 
 test "turning the voltage up in time prevents the fog" {
@@ -190,7 +190,8 @@ test "ice that slips fades the chamber, and the trails come back after the check
   var afternoon = at_first_mishap(:ice, each(0..25))
   expect condition_after(edit afternoon, 60) is :patchy | :blank
   expect condition_after(edit afternoon, 90) == :blank
-  expect afternoon.check(:ice)?.mended == 1
+  expect afternoon.ask()?.diagnosis.cause == :mishap(:ice)
+  expect afternoon.check(:ice)?.mended == 1 and afternoon.marks()?.score == 13
   expect condition_after(edit afternoon, 150) == :sensitive
 }
 
@@ -206,6 +207,7 @@ test "a heater that cuts out takes minutes to blank the chamber" {
   var afternoon = at_first_mishap(:heater, each(0..25))
   expect condition_after(edit afternoon, 180) == :sensitive
   expect afternoon.controls.lid == 30 and (afternoon.chamber.lid - 10 * degree).abs() < degree / 10
+  expect afternoon.ask()?.diagnosis == Diagnosis { cause: :mishap(:heater), warning: none }
   expect condition_after(edit afternoon, 120) == :blank
 }
 
@@ -217,14 +219,14 @@ test "a blocked tube keeps the bottle as full as it was" {
   expect afternoon.check(:tube)?.mended == 1 and afternoon.marks()?.score == 15
 }
 
-test "there's nothing to check in an ordinary afternoon, or after four" {
+test "there's nothing to check or ask in an ordinary afternoon, or after four" {
   var afternoon = Afternoon(417, :running, is_drill: each(false, true))
   if afternoon.is_drill() { run_until(edit afternoon, 120) }
   before = afternoon
-  expect afternoon.check(:tube) is none and afternoon == before
+  expect afternoon.check(:tube) is none and afternoon.ask() is none and afternoon == before
 }
 
-type Move = turn(Knob, u8) | add_ice | check(MishapKind) | wait(u8) | wait_for_a_mishap
+type Move = turn(Knob, u8) | add_ice | check(MishapKind) | ask | wait(u8) | wait_for_a_mishap
 
 // This plays a drill the slow way, by keeping its own list of what stands, and turning an ordinary
 // afternoon's controls by hand to match.
@@ -256,6 +258,13 @@ test "a drill goes as an ordinary afternoon would if its controls were turned to
         }
 
         expect drilled.check(kind)?.mended == found.size
+      }
+      :ask => {
+        sum -= 5
+        for knob in Knob.all { twin.turn(knob, drilled.controls.setting(knob)) }
+        named =
+          standing.first().map(mishap => Diagnosis { cause: :mishap(mishap.kind), warning: none })
+        expect drilled.ask()?.diagnosis == if named is none { twin.diagnosis() } else { named }
       }
       :wait(seconds) => until = min(now + seconds, length)
       :wait_for_a_mishap => until = coming.first()?.struck else now

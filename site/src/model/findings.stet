@@ -5,7 +5,11 @@ import ./reading { Condition }
 pub type Remedy = nothing | wait | turn_up(Knob) | turn_down(Knob) | add_ice
 
 // A faded chamber is blank, or shows only pieces of trails.
-pub type Look = sensitive | faded | foggy
+pub table Look | label: Str {
+  sensitive    | "Sensitive"
+  faded        | "Faded"
+  foggy        | "Foggy"
+}
 
 pub table look_of(condition: Condition) -> Look {
   :sensitive        => :sensitive

@@ -64,6 +64,65 @@ pub fn Logbook.add_second(edit self, second: Int, look: Look, cause: Cause, trai
   spell.trails += trails
 }
 
+// A spell as members are shown it, which in a drill is without its cause.
+pub data Entry { key start: Int, seconds: Size, look: Look, cause: Cause?, trails: Size }
+
+spec fn Entry.end(self) -> Int { @start + @seconds }
+
+fn Entry.new(spell: Spell, cause: Cause?) -> Entry {
+  Entry {
+    start: spell.start,
+    seconds: spell.seconds,
+    look: spell.look,
+    cause,
+    trails: spell.trails,
+  }
+}
+
+pub fn Logbook.with_causes(self) -> List<Entry> { @spells.map(spell => Entry(spell, spell.cause)) }
+
+// Neighbors that look alike are joined, since the break between them would show that the cause had
+// changed.
+pub fn Logbook.without_causes(self) -> List<Entry> {
+  claim shows_only_looks(result) and result.sum(entry => entry.seconds) == @seconds()
+  claim result.sum(entry => entry.trails) == @trails()
+  claim every spell in @spells {
+    any entry in result { entry.covers(spell) }
+  }
+
+  var entries = List<Entry>()
+  for spell in @spells {
+    if entries.last()?.look != spell.look {
+      entries.push(Entry(spell, none))
+      continue
+    }
+
+    edit entry = entries[entries.size - 1]
+    entry.seconds += spell.seconds
+    entry.trails += spell.trails
+  }
+
+  entries
+}
+
+// The entries follow each other from two o'clock, have no causes, and break only where the look
+// does.
+pub spec fn shows_only_looks(entries: [Entry]) -> Bool {
+  every index, entry in entries {
+    entry.cause is none
+      and entry.seconds > 0
+      and if index == 0 {
+        entry.start == 0
+      } else {
+        entry.start == entries[index - 1].end() and entry.look != entries[index - 1].look
+      }
+  }
+}
+
+spec fn Entry.covers(self, spell: Spell) -> Bool {
+  @look == spell.look and @start <= spell.start and spell.end() <= @end()
+}
+
 pub data Loss { cause: Cause, seconds: Int }
 
 // Where the insensitive time went, with the worst cause first.

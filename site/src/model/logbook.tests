@@ -33,3 +33,18 @@ test "a mishap that fades the chamber and then fogs it has two spells, and one l
   expect logbook.losses()
     == [Loss { cause: :mishap(:lead), seconds: 3 }, Loss { cause: :mishap(:tube), seconds: 1 }]
 }
+
+test "without their causes, spells that look alike are one" {
+  var logbook = Logbook()
+  logbook.add_second(0, :faded, :finding(:cooling), 0)
+  logbook.add_second(1, :faded, :mishap(:ice), 0)
+  logbook.add_second(2, :faded, :finding(:cooling), 0)
+  logbook.add_second(3, :foggy, :mishap(:ice), 0)
+  logbook.add_second(4, :sensitive, :finding(:working), 2)
+  expect logbook.with_causes().size == 5
+  expect logbook.without_causes() == [
+    Entry { start: 0, seconds: 3, look: :faded, cause: none, trails: 0 },
+    Entry { start: 3, seconds: 1, look: :foggy, cause: none, trails: 0 },
+    Entry { start: 4, seconds: 1, look: :sensitive, cause: none, trails: 2 },
+  ]
+}

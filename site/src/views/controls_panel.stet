@@ -40,7 +40,7 @@ pub view ControlsPanel() {
 
 view Slider(knob: Knob, children: view()) {
   live setting = session.afternoon.controls.setting(knob)
-  live advice = match session.finding.remedy {
+  live advice = match session.remedy {
     _ if session.is_over => none
     :turn_up(advised) if advised == knob => some("Turn up")
     :turn_down(advised) if advised == knob => some("Turn down")
@@ -82,7 +82,7 @@ view IceButton() {
   <div class="ice">
     <button
       class="small"
-      class.primary={session.finding.remedy == :add_ice}
+      class.primary={session.remedy == :add_ice}
       disabled={session.is_over or not @cooler.can_add_block()}
       on.click={session.add_ice()}
     >

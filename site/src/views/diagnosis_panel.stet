@@ -1,7 +1,7 @@
 // What the chamber is doing, why, and what to do about it.
-import ../model/findings { Remedy }
+import ../model/afternoon { Diagnosis }
+import ../model/findings { Remedy, look_of }
 import ../model/reading { Condition }
-import ../model/warnings { warning }
 import ../session
 
 table headline(condition: Condition) -> Str {
@@ -21,26 +21,31 @@ fn advice(remedy: Remedy) -> Text? {
   }
 }
 
-// While the chamber works there's nothing to mend, so this looks ahead.
-fn next_step() -> Text? {
-  if session.is_over { return none }
-  if session.finding != :working { return advice(session.finding.remedy) }
-  Text((try warning(session.afternoon.chamber, session.afternoon.controls)).text)
+fn next_step(diagnosis: Diagnosis) -> Text? {
+  if diagnosis.warning is some(warning) { return Text(warning.text) }
+  match diagnosis.cause {
+    :finding(finding) => advice(finding.remedy)
+    :mishap(kind) => "{kind.button}."
+  }
 }
 
 pub view DiagnosisPanel() {
-  live step = next_step()
-
-  <section class="diagnosis look-{session.finding.look.name}" role="status" aria-label="Diagnosis">
+  <section
+    class="diagnosis look-{look_of(session.condition).name}"
+    role="status"
+    aria-label="Diagnosis"
+  >
     <div class="verdict">
       <span class="condition">{headline(session.condition)}</span>
-      <h2>{session.finding.title}</h2>
+      if session.diagnosis is some(diagnosis) { <h2>{diagnosis.cause.title()}</h2> }
     </div>
-    <p>
-      {session.finding.explanation()}
-      if @step is some(step) {
-        " "<strong>{step}</strong>
-      }
-    </p>
+    if session.diagnosis is some(diagnosis) {
+      <p>
+        {diagnosis.cause.explanation()}
+        if not session.is_over and next_step(diagnosis) is some(step) {
+          " "<strong>{step}</strong>
+        }
+      </p>
+    }
   </section>
 }

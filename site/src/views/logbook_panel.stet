@@ -1,39 +1,34 @@
-// Every spell of the afternoon, with its cause.
+// Every spell of the afternoon, with its cause unless a drill is going on.
 import fields
 import extra/data_table
 import ../format
 import ../model/findings { Look }
-import ../model/logbook { Spell }
+import ../model/logbook { Entry }
 import ../session
 
-data Entry { start: Int, seconds: Int, look: Look, cause: Text, trails: Int? }
-Entry is fields.Fields
+data Row { start: Int, seconds: Int, look: Look, cause: Text?, trails: Int? }
+Row is fields.Fields
 
-fn Entry.new(spell: Spell) -> Entry {
-  Entry {
+fn Row.new(spell: Entry) -> Row {
+  Row {
     start: spell.start,
     seconds: spell.seconds,
     look: spell.look,
-    cause: spell.cause.title(),
+    cause: spell.cause.map(cause => Text(cause.title())),
     trails: if spell.look == :sensitive { spell.trails } else { none },
   }
 }
 
-table label(look: Look) -> Str {
-  :sensitive => "Sensitive"
-  :faded     => "Faded"
-  :foggy     => "Foggy"
-}
-
 pub view LogbookPanel() {
+  live is_drilling = session.afternoon.is_drilling()
   live columns = [
     data_table.column("start", "From", width: 90),
     data_table.column("look", "Spell", width: 140),
-    data_table.column("cause", "Diagnosis", cell_class: "wrap"),
+    data_table.column("cause", "Diagnosis", hidden: @is_drilling, cell_class: "wrap"),
     data_table.column("seconds", "Lasted", width: 130),
     data_table.column("trails", "Trails", width: 120),
   ]
-  live entries = session.afternoon.logbook.spells.map(spell => Entry(spell))
+  live entries = session.entries.map(spell => Row(spell))
   live table = data_table.table(
     @entries,
     entry => "{entry.start}",
@@ -53,8 +48,8 @@ pub view LogbookPanel() {
       view cell(entry, field) {
         match field {
           "start" => "{format.clock(entry.start)}"
-          "look" => <span class="spell look-{entry.look.name}">{label(entry.look)}</span>
-          "cause" => "{entry.cause}"
+          "look" => <span class="spell look-{entry.look.name}">{entry.look.label}</span>
+          "cause" => "{entry.cause else ""}"
           "seconds" => "{format.duration(entry.seconds)}"
           else => "{entry.trails?.with_commas() else "not counted"}"
         }

@@ -58,7 +58,7 @@ view Rate(name: Str, rate: Int?, ...div) {
 }
 
 view Losses() {
-  live losses = session.afternoon.logbook.losses()
+  live losses = session.afternoon.losses()
 
   if @losses.is_empty() {
     <p class="flawless">"Not a second was lost. You’re ready for the real one."</p>

@@ -57,13 +57,13 @@ view Spells() {
     role="img"
     aria-label="Sensitive, faded and foggy spells"
   >
-    for spell in session.afternoon.logbook.spells key spell.start {
+    for spell in session.entries {
       <rect
         class="look-{spell.look.name}"
         x={spell.start}
         width={spell.seconds}
         height="1"
-        data-tip="From {format.clock(spell.start)}: {spell.cause.title()}"
+        data-tip="From {format.clock(spell.start)}: {spell.cause?.title() else spell.look.label}"
       />
     }
   </svg>
