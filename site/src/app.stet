@@ -23,10 +23,17 @@ view Page() {
   <div class="console dark">
     <header>
       <hgroup>
-        <h1>"Coaxing the Cloud Chamber"</h1>
+        <h1>
+          "Coaxing the Cloud Chamber"
+          if session.afternoon.is_drill() { " "<span class="badge">"Drill"</span> }
+        </h1>
         <p>
           "Afternoon {session.afternoon.number}. Keep the trails coming until four, "
-          "and measure how often particles pass."
+          if session.afternoon.is_drill() {
+            "and find what goes wrong in this drill."
+          } else {
+            "and measure how often particles pass."
+          }
         </p>
       </hgroup>
       <TimeBar/>

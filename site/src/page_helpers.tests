@@ -1,4 +1,4 @@
-import test_tabs { BrowserTab, css, open_tab }
+import test_tabs { BrowserTab, css, open_tab, wait }
 import ./model/particles { arrivals }
 
 // The clock is stopped at two, which makes every figure exact.
@@ -6,6 +6,41 @@ pub fn open_paused(address: Str = "/?afternoon=417") -> BrowserTab {
   tab = open_tab(address)
   tab.click("Pause")
   tab
+}
+
+// Begins a drill from room temperature, and makes these settings with the clock paused.
+pub fn open_warm_drill(number: Int, lid: Int, plate: Int, supply: Int, volts: Int) -> BrowserTab {
+  tab = open_paused()
+  tab.click("New afternoon")
+  tab.click("From room temperature")
+  tab.click("Drill")
+  tab.type("Afternoon number", "{number}")
+  tab.click("Begin")
+  tab.click("Pause")
+  tab.type("Warm lid", "{lid}")
+  tab.type("Cold plate", "{plate}")
+  tab.type("Alcohol supply", "{supply}")
+  tab.type("Clearing voltage", "{volts}")
+  tab
+}
+
+// Opens a drill that's already running, with the supply at 4 and the clock paused.
+pub fn open_drill(number: Int) -> BrowserTab {
+  tab = open_paused("/?afternoon={number}&drill=1")
+  tab.type("Alcohol supply", "4")
+  tab
+}
+
+// Runs a paused clock on by exactly this many seconds, and pauses it again.
+pub fn run_on(tab: BrowserTab, seconds: Int) {
+  skip(tab, seconds / 60)
+  tab.set_frame_rate(4)
+  for (speed, real_seconds) in [("60×", seconds % 300 / 60), ("1×", seconds % 60)] {
+    if real_seconds == 0 { continue }
+    tab.click(speed)
+    wait(1s * real_seconds)
+    tab.click("Pause")
+  }
 }
 
 pub fn skip(tab: BrowserTab, minutes: Int) {

@@ -22,7 +22,9 @@ pub const skip_minutes = 5
 // The clock waits while either of these dialogs is open.
 pub type Sheet = setup | report
 
-pub var afternoon = Afternoon(number_in_address() else any_number(), :running)
+pub var afternoon =
+  Afternoon(number_in_address() else any_number(), :running, is_drill: router.query("drill") == "1")
+
 pub var sheet: Sheet? = none
 pub var speed = Speed.brisk
 pub var is_motion_reduced = window.match_media("(prefers-reduced-motion: reduce)").matches
@@ -51,12 +53,12 @@ fn number_in_address() -> AfternoonNumber? {
 
 pub fn any_number() -> AfternoonNumber { 1 + Random.below(9_999) }
 
-pub fn begin(number: AfternoonNumber, start: Start) {
-  @afternoon = Afternoon(number, start)
+pub fn begin(number: AfternoonNumber, start: Start, is_drill: Bool) {
+  @afternoon = Afternoon(number, start, is_drill: is_drill)
   @sightings.clear()
   @sheet = none
   @is_paused = @is_motion_reduced
-  router.replace("?afternoon={number}")
+  router.replace(if is_drill { "?afternoon={number}&drill=1" } else { "?afternoon={number}" })
 }
 
 pub fn open(chosen: Sheet) { @sheet = chosen }

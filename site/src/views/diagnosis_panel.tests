@@ -86,3 +86,19 @@ test "on a narrow phone, the sliders stay put when a fog is foretold" {
   tab.type("Clearing voltage", "0")
   expect tab.bounding_box(css(".diagnosis")).height == height
 }
+
+test "until four, a drill's console gives no cause, advice, early warning or marked control" {
+  set_time_limit(120s)
+  tab = open_paused("/?afternoon=417&drill=1")
+
+  // An ordinary afternoon has a warning at 2:05, a slider marked at 2:20, and the ice at 2:50.
+  for (minutes, condition) in [(5, "Sensitive"), (15, "Blank"), (30, "Blank")] {
+    skip(tab, minutes)
+    expect text_of(tab, ".diagnosis") == condition
+    expect tab.count(css(".advised, .advice, .ice .primary")) == 0
+  }
+
+  skip(tab, 70)
+  expect text_of(tab, ".diagnosis h2, .diagnosis p")
+    == "The tube is blocked | Nothing leaves the bottle."
+}

@@ -39,7 +39,9 @@ pub view Report() {
       <Losses/>
       <footer>
         <button on.click={session.close_sheet()}>"Look back"</button>
-        <button on.click={session.begin(@afternoon.number, @afternoon.start)}>
+        <button
+          on.click={session.begin(@afternoon.number, @afternoon.start, @afternoon.is_drill())}
+        >
           "Same particles again"
         </button>
         <button class="primary" on.click={session.open(:setup)}>"Another afternoon"</button>

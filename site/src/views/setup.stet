@@ -6,9 +6,10 @@ import ../session
 
 pub view Setup() {
   var start = session.afternoon.start
+  var is_drill = session.afternoon.is_drill()
   var number: AfternoonNumber? = session.any_number()
 
-  fn begin() { session.begin(@number else return, @start) }
+  fn begin() { session.begin(@number else return, @start, @is_drill) }
 
   <dialog.Dialog aria-label="New afternoon" on.close={session.close_sheet()}>
     <form on.submit={begin()}>
@@ -28,6 +29,12 @@ pub view Setup() {
           </label>
         }
       </fieldset>
+      <label class="start" class.chosen={@is_drill}>
+        <input type="checkbox" aria-label="Drill" checked={edit @is_drill}/>
+        <span>
+          "Drill"<small>"Things go wrong that no knob will mend, and you find the cause."</small>
+        </span>
+      </label>
       <label>
         "Afternoon number"
         <input inputmode="numeric" aria-label="Afternoon number" value={edit @number}/>

@@ -44,3 +44,34 @@ test "an address with a bad number gets an afternoon all the same" {
   tab = open_paused("/?afternoon={each("0", "fog")}")
   expect text_of(tab, ".condition") == "Sensitive"
 }
+
+test "a drill can have any start, and the heading and the address say that it's one" {
+  (start, condition) = each(
+    ("Already running", "Sensitive"),
+    ("From room temperature", "Blank"),
+    ("Left in a fog", "Foggy"),
+  )
+  tab = open_paused()
+  expect text_of(tab, "h1") == "Coaxing the Cloud Chamber"
+  tab.click("New afternoon")
+  tab.click(start)
+  tab.click("Drill")
+  tab.type("Afternoon number", "12")
+  tab.click("Begin")
+  expect tab.address() == "/?afternoon=12&drill=1" and text_of(tab, ".diagnosis") == condition
+  expect text_of(tab, "h1") == "Coaxing the Cloud Chamber Drill"
+}
+
+test "a link opens a drill, and the next afternoon is one too unless that's unchecked" {
+  tab = open_paused("/?afternoon=417&drill=1")
+  expect text_of(tab, "h1 .badge") == "Drill"
+    and text_of(tab, "hgroup p").starts_with("Afternoon 417.")
+  tab.click("New afternoon")
+  expect tab.is_checked("Drill")
+  tab.click("Drill")
+  tab.type("Afternoon number", "12")
+  tab.click("Begin")
+  expect tab.address() == "/?afternoon=12" and tab.count(css("h1 .badge")) == 0
+  expect text_of(tab, ".diagnosis h2") == "Every particle leaves a trail"
+  expect tab.count(css(".logbook th", text: "Diagnosis")) == 1
+}
