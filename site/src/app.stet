@@ -6,6 +6,7 @@ import ./session
 import ./views/chamber_view { ChamberView }
 import ./views/controls_panel { ControlsPanel }
 import ./views/diagnosis_panel { DiagnosisPanel }
+import ./views/drill_panel { DrillPanel }
 import ./views/guide { Guide }
 import ./views/layers_panel { LayersPanel }
 import ./views/logbook_panel { LogbookPanel }
@@ -42,6 +43,7 @@ view Page() {
       <div class="stage">
         <ChamberView/>
         <DiagnosisPanel/>
+        if session.afternoon.marks() is some(marks) { <DrillPanel marks={marks}/> }
       </div>
       <ControlsPanel/>
       <div class="instruments">

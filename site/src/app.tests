@@ -136,7 +136,7 @@ test "the rate has no figure until there's sensitive time, and then leaves the r
 
 test "the console fits a phone, a tablet and a laptop" {
   set_time_limit(120s)
-  tab = open_paused()
+  tab = open_paused(each("/?afternoon=417", "/?afternoon=417&drill=1"))
   tab.resize(each(340, 768, 1280), 800)
   skip(tab, 15)
   expect not tab.overflows_horizontally(css("html"))
@@ -152,7 +152,7 @@ test "whatever has a tip can take the focus, apart from the spells, which the lo
 
 test "random clicking breaks nothing" {
   set_time_limit(120s)
-  tab = open_paused()
+  tab = open_paused(each("/?afternoon=417", "/?afternoon=417&drill=1"))
   tab.set_frame_rate(2)
   tab.run_random_steps(60)
 }

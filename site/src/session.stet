@@ -1,9 +1,10 @@
 // The afternoon that's on the page, and the clock that runs it.
 import browser
 import router
-import ./model/afternoon { Afternoon }
+import ./model/afternoon { Afternoon, Answer, Check }
 import ./model/controls { Knob }
 import ./model/findings { Remedy }
+import ./model/mishaps { MishapKind }
 import ./model/particles { AfternoonNumber }
 import ./model/sightings { Sighting, grow_older, skip, watch_a_second }
 import ./model/starts { Start }
@@ -31,6 +32,10 @@ pub var is_motion_reduced = window.match_media("(prefers-reduced-motion: reduce)
 pub var is_paused = @is_motion_reduced
 pub var sightings = List<Sighting>()
 
+// In a drill, each of these stays as it was until its button is pressed again.
+pub var last_check: Check? = none
+pub var last_answer: Answer? = none
+
 // The real time for which the clock has run, by which the mist moves.
 pub var seconds_watched = 0.0
 
@@ -56,6 +61,8 @@ pub fn any_number() -> AfternoonNumber { 1 + Random.below(9_999) }
 pub fn begin(number: AfternoonNumber, start: Start, is_drill: Bool) {
   @afternoon = Afternoon(number, start, is_drill: is_drill)
   @sightings.clear()
+  @last_check = none
+  @last_answer = none
   @sheet = none
   @is_paused = @is_motion_reduced
   router.replace(if is_drill { "?afternoon={number}&drill=1" } else { "?afternoon={number}" })
@@ -66,6 +73,8 @@ pub fn close_sheet() { @sheet = none }
 
 pub fn turn(knob: Knob, to: Int) { @afternoon.turn(knob, to) }
 pub fn add_ice() { @afternoon.add_ice() }
+pub fn check(kind: MishapKind) { @last_check = @afternoon.check(kind) }
+pub fn ask() { @last_answer = @afternoon.ask() }
 pub fn toggle_pause() { @is_paused = not @is_paused }
 
 pub fn run_at(chosen: Speed) {

@@ -6,6 +6,8 @@
   background: color-mix(in srgb, var(--look) 9%, var(--panel));
 }
 
+.diagnosis.terse { min-height: 0; }
+
 .verdict { display: flex; flex-wrap: wrap; align-items: center; gap: 0.2rem 0.7rem; }
 h2 { margin: 0; font-size: 1.1rem; }
 p { margin: 0.3rem 0 0; font-size: 0.93rem; color: var(--muted-foreground); }

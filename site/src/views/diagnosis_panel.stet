@@ -21,7 +21,7 @@ fn advice(remedy: Remedy) -> Text? {
   }
 }
 
-fn next_step(diagnosis: Diagnosis) -> Text? {
+pub fn next_step(diagnosis: Diagnosis) -> Text? {
   if diagnosis.warning is some(warning) { return Text(warning.text) }
   match diagnosis.cause {
     :finding(finding) => advice(finding.remedy)
@@ -32,6 +32,7 @@ fn next_step(diagnosis: Diagnosis) -> Text? {
 pub view DiagnosisPanel() {
   <section
     class="diagnosis look-{look_of(session.condition).name}"
+    class.terse={session.diagnosis is none}
     role="status"
     aria-label="Diagnosis"
   >

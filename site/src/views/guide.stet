@@ -1,4 +1,13 @@
 // What a newcomer needs to know to read the console.
+import ../model/mishaps { MishapKind }
+import ../session
+
+table signs(kind: MishapKind) -> Str {
+  :heater => "If it cuts out, the lid sinks to 10 °C from any warmer setting. The trails last a few minutes more."
+  :ice    => "If it slips, the plate warms to −10 °C however full the tray is. The trails soon fade."
+  :tube   => "If it blocks, the bottle stops going down though the supply is on, and the felt slowly dries."
+  :lead   => "If it comes off, stray ions climb to 100% at any voltage, and rich vapor fogs in seconds."
+}
 
 pub view Guide() {
   <section class="panel guide" aria-label="Field guide">
@@ -29,7 +38,22 @@ pub view Guide() {
       "The particles are invented, and the controls never change which ones come. They only "
       "decide which ones you see."
     </p>
+    if session.afternoon.is_drill() { <Mishaps/> }
   </section>
+}
+
+view Mishaps() {
+  <h3>"How mishaps show themselves"</h3>
+  <ul class="signs">
+    for kind in MishapKind.all {
+      <li><span><b>"The {kind.name}."</b>" {signs(kind)}"</span></li>
+    }
+  </ul>
+  <p>
+    "Compare each gauge with its slider, and check the part that you suspect. A mishap that you "
+    "find earns 20, less 1 for each whole minute that it stood, but at least 5. Each wrong check "
+    "and each question costs 5."
+  </p>
 }
 
 view Specimen(name: Str, path: Str, thickness: F64, children: view()) {

@@ -23,7 +23,7 @@ pub view LogbookPanel() {
   live is_drilling = session.afternoon.is_drilling()
   live columns = [
     data_table.column("start", "From", width: 90),
-    data_table.column("look", "Spell", width: 140),
+    data_table.column("look", "Spell", width: if @is_drilling { none } else { 140 }),
     data_table.column("cause", "Diagnosis", hidden: @is_drilling, cell_class: "wrap"),
     data_table.column("seconds", "Lasted", width: 130),
     data_table.column("trails", "Trails", width: 120),
