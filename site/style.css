@@ -83,6 +83,7 @@
 .records { display: grid; grid-template: 1fr auto / minmax(0, 1fr); gap: 0.75rem; }
 
 .records td { font-size: 0.9rem; }
+.drill-report td { height: auto; padding-block: 0.25rem; }
 
 @media (max-width: 72rem) {
   .console main {

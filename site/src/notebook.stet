@@ -17,6 +17,8 @@ pub data Attempt {
   sensitive_percent: u32,
   // This is in tenths of a trail a minute.
   rate: u32?,
+  // Only a drill has one.
+  score: u32? = none,
 }
 
 pub Attempt is Json
@@ -39,6 +41,7 @@ pub fn note(afternoon: Afternoon) {
       arrived: u32(afternoon.arrived),
       sensitive_percent: u32(afternoon.tally.sensitive_percent()),
       rate: afternoon.tally.estimate().map(estimate => u32(estimate.rate)),
+      score: afternoon.marks().map(marks => u32(marks.score)),
     })
 
     notebook.attempts.truncate(attempts_kept)

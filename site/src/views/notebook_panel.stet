@@ -11,6 +11,7 @@ pub view NotebookPanel() {
     data_table.column("arrived", "Particles"),
     data_table.column("sensitive_percent", "Sensitive"),
     data_table.column("rate", "Estimate"),
+    data_table.column("score", "Score"),
   ]
   live table = data_table.table(
     notebook.attempts,
@@ -38,6 +39,7 @@ fn cell_text(attempt: Attempt, field: Str) -> Text {
     "start" => attempt.start.title
     "arrived" => Int(attempt.arrived).with_commas()
     "sensitive_percent" => "{attempt.sensitive_percent}%"
+    "score" => attempt.score.map(score => "{score}") else "—"
     else => attempt.rate.map(rate => "{format.tenths(rate)} a minute") else "—"
   }
 }

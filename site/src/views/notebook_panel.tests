@@ -15,9 +15,9 @@ test "each finished afternoon is noted once, and is still there after a reload" 
   tab.type("Clearing voltage", "600")
   skip(tab, 120)
   tab.reload()
-  expect tab.texts(css(".notebook td")).chunks(6).map(row => row.join(" | ")) == [
-    "2 | 417 | Already running | 5,317 | 0% | —",
-    "1 | 417 | Already running | 5,317 | 8% | 42.4 a minute",
+  expect tab.texts(css(".notebook td")).chunks(7).map(row => row.join(" | ")) == [
+    "2 | 417 | Already running | 5,317 | 0% | — | —",
+    "1 | 417 | Already running | 5,317 | 8% | 42.4 a minute | —",
   ]
 }
 
@@ -32,7 +32,7 @@ test "a notebook that can't be read, or can't be saved, doesn't stop the afterno
 
 // The try and the afternoon's number, for each row.
 fn tries_in(tab: BrowserTab) -> List<Text> {
-  tab.texts(css(".notebook td")).chunks(6).map(row => "{row[0]}: {row[1]}")
+  tab.texts(css(".notebook td")).chunks(7).map(row => "{row[0]}: {row[1]}")
 }
 
 test "the last 20 results are kept, and the oldest goes" {
@@ -61,4 +61,22 @@ test "two tabs whose clocks run to four together each have their afternoon noted
     tab.click("Look back")
     expect tries_in(tab) == ["2: 12", "1: 417"] or tries_in(tab) == ["2: 417", "1: 12"]
   }
+}
+
+test "a drill's score is kept, even if it's 0, and a result that was saved before drills has a dash" {
+  set_time_limit(120s)
+  saved = `{"attempts":[{"ordinal":1,"number":5,"start":"warm","arrived":4000,"sensitive_percent":50,"rate":333}]}`
+  tab = open_paused("/?afternoon=417&drill=1")
+  tab.store(:local, "cloud-chamber-notebook", saved)
+  skip(tab, 120)
+  tab.click("Same particles again")
+  tab.click("Pause")
+
+  // The tube has been blocked since 2:21:28.
+  skip(tab, 25)
+  tab.click("Check the tube")
+  skip(tab, 95)
+  tab.reload()
+  expect tab.texts(css(".notebook td")).chunks(7).map(row => "{row[1]}: {row[6]}")
+    == ["417: 17", "417: 0", "5: —"]
 }

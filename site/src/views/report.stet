@@ -5,6 +5,7 @@ import ../model/afternoon { length }
 import ../model/particles { true_rate }
 import ../model/tally { Estimate }
 import ../session
+import ./drill_report { DrillReport }
 
 fn verdict(estimate: Estimate?, truth: Int) -> Text {
   found = estimate else return "The chamber was never sensitive, so there was nothing to measure."
@@ -36,6 +37,9 @@ pub view Report() {
         <Rate name="Uncorrected" rate={@estimate?.uncorrected_rate} class="uncorrected"/>
       </dl>
       <p class="verdict">{verdict(@estimate, @truth)}</p>
+      if @afternoon.marks() is some(marks) {
+        <DrillReport marks={marks} mishaps={@afternoon.mishaps()}/>
+      }
       <Losses/>
       <footer>
         <button on.click={session.close_sheet()}>"Look back"</button>

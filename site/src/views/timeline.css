@@ -33,6 +33,7 @@ svg { grid-column: 2; width: 100%; border-radius: 3px; background: var(--room); 
 svg * { vector-effect: non-scaling-stroke; }
 .heights { height: 4rem; }
 .spells { height: 0.7rem; }
+.mishap { height: 0.75rem; }
 .rates { height: 6rem; }
 
 .ready { fill: var(--sensitive); opacity: 0.6; }
@@ -40,6 +41,9 @@ svg * { vector-effect: non-scaling-stroke; }
 .beam { fill: none; stroke: rgb(255 244 214 / 0.4); stroke-dasharray: 3 4; }
 .spells rect { fill: var(--look); }
 .spells rect:hover { filter: brightness(1.25); }
+
+/* The round ends leave a dot for a mishap that was found at once. */
+.mishap line { stroke: var(--mishap); stroke-width: 5; stroke-linecap: round; }
 
 .grid { stroke: var(--line); }
 .range { fill: var(--sensitive); opacity: 0.18; }

@@ -14,6 +14,7 @@ pub view Timeline() {
     <div class="chart">
       <Heights/>
       <Spells/>
+      <Mishaps/>
       <Rates/>
       <div class="hours" aria-hidden="true">
         for second in 0..=length by length / 4 { <span>{format.short_clock(second)}</span> }
@@ -67,6 +68,27 @@ view Spells() {
       />
     }
   </svg>
+}
+
+// Mishaps can overlap, so each has a line of its own. There are none to draw until four.
+view Mishaps() {
+  live mishaps = session.afternoon.mishaps()
+
+  if @mishaps.is_empty() { return }
+  <header class="second"><h2>"When each mishap stood"</h2></header>
+  for mishap in @mishaps {
+    end = mishap.found else length
+    <div class="scale" aria-hidden="true">{mishap.kind.name}</div>
+    <svg
+      class="mishap"
+      viewBox="0 -1 {length} 2"
+      preserveAspectRatio="none"
+      role="img"
+      aria-label="{mishap.kind.title}, from {format.clock(mishap.struck)} to {format.clock(end)}"
+    >
+      <line x1={mishap.struck} x2={end}/>
+    </svg>
+  }
 }
 
 view Rates() {
