@@ -1,5 +1,5 @@
 import test_tabs { css, open_blank_tab, open_tab, wait }
-import ./page_helpers { open_paused, particles_between, skip, text_of }
+import ./page_helpers { open_paused, open_warm_drill, particles_between, skip, text_of }
 
 with test_tabs
 
@@ -155,4 +155,22 @@ test "random clicking breaks nothing" {
   tab = open_paused(each("/?afternoon=417", "/?afternoon=417&drill=1"))
   tab.set_frame_rate(2)
   tab.run_random_steps(60)
+}
+
+// At these settings no mishap changes what reaches the chamber, and no particle is seen. So
+// anything that differed between two drills would be giving their mishaps away.
+test "until four, drills look the same if their mishaps make no difference to the chamber" {
+  set_time_limit(120s)
+  tabs = [open_warm_drill(1_111, 10, -10, 0, 0), open_warm_drill(2_222, 10, -10, 0, 0)]
+  for _ in 0..23 {
+    for tab in tabs { skip(tab, 5) }
+    expect tabs[0].screen().replace("1111", "2222") == tabs[1].screen()
+    for tab in tabs {
+      expect tab.count(css(".spells rect")) == 1
+      expect tab.attribute(css(".spells rect"), "data-tip") == "From 2:00:00: Faded"
+    }
+  }
+
+  for tab in tabs { skip(tab, 5) }
+  expect text_of(tabs[0], ".logbook td") != text_of(tabs[1], ".logbook td")
 }
