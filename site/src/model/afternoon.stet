@@ -108,7 +108,11 @@ fn Afternoon.oldest_mishap(self) -> MishapKind? { (try @drill).oldest(@tally.sec
 internal fn Afternoon.applied_controls(self) -> Controls {
   claim if @oldest_mishap() is none { result == @controls }
 
-  @drill?.hinder(@controls, @tally.seconds) else @controls
+  applied(@controls, @drill, @tally.seconds)
+}
+
+fn applied(controls: Controls, drill: Drill?, now: Int) -> Controls {
+  drill?.hinder(controls, now) else controls
 }
 
 pub fn Afternoon.reading(self) -> Reading {
@@ -262,11 +266,15 @@ pub fn Afternoon.run_a_second(edit self) -> List<Particle> {
 // under what the console finds.
 spec fn Afternoon.has_logged_since(self, earlier: Afternoon) -> Bool {
   condition = Reading(@chamber, earlier.applied_controls()).condition()
-  finding = diagnose(@chamber, @controls, condition)
-  if condition != :sensitive and earlier.oldest_mishap() is some(kind) {
-    @logbook.has_logged(finding.look, :mishap(kind), earlier.logbook)
-  } else {
-    @logbook.has_logged(finding.look, :finding(finding), earlier.logbook)
+  if condition == :sensitive {
+    return @logbook.has_logged(:sensitive, :finding(:working), earlier.logbook)
+  }
+
+  look: Look = if condition == :foggy { :foggy } else { :faded }
+  match earlier.oldest_mishap() {
+    some(kind) => @logbook.has_logged(look, :mishap(kind), earlier.logbook)
+    none =>
+      @logbook.has_logged(look, :finding(diagnose(@chamber, @controls, condition)), earlier.logbook)
   }
 }
 
@@ -312,7 +320,13 @@ fn Afternoon.record_second(edit self, look: Look, cause: Cause) -> List<Particle
   }
 
   @arrived += particles.size
-  if @tally.seconds % sample_seconds == 0 { @samples.push(Sample(@reading(), @tally)) }
+  prove @tally.seconds == second + 1
+  prove @arrived == arrived_by(@number, @tally.seconds)
+  prove @logbook.seconds() == @tally.seconds and @logbook.trails() == @tally.trails
+  prove @logbook.sensitive_seconds() == @tally.sensitive_seconds
+  if @tally.seconds % sample_seconds == 0 {
+    @samples.push(Sample(Reading(@chamber, applied(@controls, @drill, @tally.seconds)), @tally))
+  }
 
   particles
 }

@@ -4,8 +4,12 @@ import ./mishaps { MishapKind, effect }
 
 pub type Cause = finding(Finding) | mishap(MishapKind)
 
-pub const all_causes: List<Cause> = Finding.all.map(finding => Cause.finding(finding))
-  + MishapKind.all.map(kind => Cause.mishap(kind))
+pub fn all_causes() -> List<Cause> {
+  claim every cause: Cause { result.count(listed => listed == cause) == 1 }
+
+  Finding.all.map(finding => Cause.finding(finding))
+    + MishapKind.all.map(kind => Cause.mishap(kind))
+}
 
 pub fn Cause.title(self) -> Str {
   match self {

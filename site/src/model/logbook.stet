@@ -79,7 +79,16 @@ fn Entry.new(spell: Spell, cause: Cause?) -> Entry {
   }
 }
 
-pub fn Logbook.with_causes(self) -> List<Entry> { @spells.map(spell => Entry(spell, spell.cause)) }
+pub fn Logbook.with_causes(self) -> List<Entry> {
+  claim result.size == @spells.size and every index, entry in result {
+    spell = @spells[index]
+    (entry.start, entry.seconds, entry.look, entry.trails)
+        == (spell.start, spell.seconds, spell.look, spell.trails)
+      and entry.cause == spell.cause
+  }
+
+  @spells.map(spell => Entry(spell, spell.cause))
+}
 
 // Neighbors that look alike are joined, since the break between them would show that the cause had
 // changed.
@@ -91,7 +100,15 @@ pub fn Logbook.without_causes(self) -> List<Entry> {
   }
 
   var entries = List<Entry>()
-  for spell in @spells {
+  for done, spell in @spells {
+    invariant shows_only_looks(entries)
+    invariant (entries.last()?.end() else 0) == if done == 0 { 0 } else { @spells[done - 1].end() }
+    invariant entries.sum(entry => entry.seconds) == @spells[..done].sum(it => it.seconds)
+    invariant entries.sum(entry => entry.trails) == @spells[..done].sum(it => it.trails)
+    invariant every index in 0..done {
+      any entry in entries { entry.covers(@spells[index]) }
+    }
+
     if entries.last()?.look != spell.look {
       entries.push(Entry(spell, none))
       continue
@@ -136,11 +153,18 @@ pub fn Logbook.losses(self) -> List<Loss> {
 
   claim every index in 1..result.size { result[index - 1].seconds >= result[index].seconds }
 
-  totals = all_causes.map(cause => Loss { cause, seconds: @seconds_of(cause) })
+  totals = all_causes().map(cause => Loss { cause, seconds: @seconds_of(cause) })
   lost = totals.filter(loss => loss.cause != :finding(:working) and loss.seconds > 0)
   proof causes_share_the_time(self)
   prove every loss in totals { loss.seconds >= 0 }
   prove totals.sum(loss => loss.seconds) == @seconds()
+  prove @time_under(:finding(:working)) == @sensitive_seconds()
+  prove totals.count(loss => loss.cause == :finding(:working)) == 1
+  proof sum_same(
+    totals,
+    loss => if loss.cause == :finding(:working) { loss.seconds } else { 0 },
+    loss => if loss.cause == :finding(:working) { @sensitive_seconds() } else { 0 },
+  )
   prove totals.sum(loss => if loss.cause == :finding(:working) { loss.seconds } else { 0 })
     == @sensitive_seconds()
   prove lost.sum(loss => loss.seconds) == @seconds() - @sensitive_seconds()
@@ -149,10 +173,10 @@ pub fn Logbook.losses(self) -> List<Loss> {
 
 // Adding the time up cause by cause comes to the same as adding it up spell by spell.
 proof fn causes_share_the_time(logbook: Logbook) {
-  claim all_causes.sum(cause => logbook.time_under(cause)) == logbook.seconds()
+  claim all_causes().sum(cause => logbook.time_under(cause)) == logbook.seconds()
 
   sum_by_rows_or_columns(
-    all_causes,
+    all_causes(),
     logbook.spells,
     (cause, spell) => if spell.cause == cause { spell.seconds } else { 0 },
     cause => logbook.time_under(cause),
