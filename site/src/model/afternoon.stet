@@ -98,15 +98,28 @@ pub fn Afternoon.is_over(self) -> Bool { @tally.seconds == length }
 pub fn Afternoon.is_drill(self) -> Bool { @drill is not none }
 
 // Whether this is a drill that's still going on.
-pub fn Afternoon.is_drilling(self) -> Bool { @is_drill() and not @is_over() }
+pub fn Afternoon.is_drilling(self) -> Bool {
+  claim result == (@drill is not none and @tally.seconds < 7_200)
 
-pub fn Afternoon.marks(self) -> Marks? { @drill?.marks() }
+  @is_drill() and not @is_over()
+}
 
-fn Afternoon.oldest_mishap(self) -> MishapKind? { (try @drill).oldest(@tally.seconds) }
+pub fn Afternoon.marks(self) -> Marks? {
+  claim if @drill is some(drill) { result == drill.marks() } else { result is none }
+
+  @drill?.marks()
+}
+
+fn Afternoon.oldest_mishap(self) -> MishapKind? {
+  claim if @drill is some(drill) { result == drill.oldest(@tally.seconds) } else { result is none }
+
+  (try @drill).oldest(@tally.seconds)
+}
 
 // What reaches the chamber from its controls.
 internal fn Afternoon.applied_controls(self) -> Controls {
   claim if @oldest_mishap() is none { result == @controls }
+  claim if @drill is some(drill) { result == drill.hinder(@controls, @tally.seconds) }
 
   applied(@controls, @drill, @tally.seconds)
 }
@@ -335,4 +348,15 @@ fn Afternoon.record_second(edit self, look: Look, cause: Cause) -> List<Particle
 pub proof fn controls_never_change_arrivals(one: Afternoon, other: Afternoon) {
   require one.number == other.number, one.tally.seconds == other.tally.seconds
   claim one.arrived == other.arrived
+}
+
+// However differently two drills of the same number have been run, they get the same mishaps.
+pub proof fn members_never_change_mishaps(one: Afternoon, other: Afternoon) {
+  require one.number == other.number
+  claim if one.drill is some(first) and other.drill is some(second) {
+    every index in 0..5 {
+      first.mishaps[index].kind == second.mishaps[index].kind
+        and first.mishaps[index].struck == second.mishaps[index].struck
+    }
+  }
 }

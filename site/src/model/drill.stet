@@ -110,3 +110,14 @@ pub fn Drill.marks(self) -> Marks {
   points = @mishaps.sum(mishap => mishap.points()) - penalty * (@wrong_checks + @questions)
   Marks { score: max(points, 0), wrong_checks: @wrong_checks, questions: @questions }
 }
+
+// The marks say nothing of a mishap that hasn't been found: not its kind, and not its time.
+pub proof fn marks_give_nothing_away(one: Drill, other: Drill) {
+  require one.wrong_checks == other.wrong_checks, one.questions == other.questions
+  require every index in 0..5 {
+    (mine, theirs) = (one.mishaps[index], other.mishaps[index])
+    mine == theirs or (mine.found is none and theirs.found is none)
+  }
+
+  claim one.marks() == other.marks()
+}
