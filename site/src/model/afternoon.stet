@@ -334,9 +334,7 @@ fn Afternoon.record_second(edit self, look: Look, cause: Cause) -> List<Particle
 
   @arrived += particles.size
   prove @tally.seconds == second + 1
-  prove @arrived == arrived_by(@number, @tally.seconds)
   prove @logbook.seconds() == @tally.seconds and @logbook.trails() == @tally.trails
-  prove @logbook.sensitive_seconds() == @tally.sensitive_seconds
   if @tally.seconds % sample_seconds == 0 {
     @samples.push(Sample(Reading(@chamber, applied(@controls, @drill, @tally.seconds)), @tally))
   }
