@@ -17,7 +17,7 @@ The chamber is yours from two o'clock until four. It's working when you arrive, 
 - Run the clock at 1×, 10× or 60×, or skip five minutes. Pausing holds the trails still, to be looked at from the side or from above.
 - Point at a bar in **Vapor by layer**, or Tab to the chart and use the arrows, to read that layer's temperature and vapor.
 - At four, a report sets your estimate beside the true rate. The browser keeps your last 20 results. An unfinished afternoon isn't kept, so the browser asks before you leave one.
-- **New afternoon** also offers a chamber at room temperature, and one that's been left in a fog. Afternoons with the same number get the same particles, so a link such as `?afternoon=417` lets friends compare.
+- **New afternoon** also offers a chamber at room temperature, and one that's been left in a fog. Afternoons with the same number get the same particles, so a link such as `?afternoon=417` lets friends compare. It offers a **Drill** too, in which you find the trouble yourself.
 
 ## Drills
 
@@ -34,7 +34,7 @@ Check **Drill** under New afternoon, with any start, or follow a link such as `?
 - A **check** mends every standing mishap of its kind, or else is a wrong check. A mishap stands from the second at which it's reported to have struck, so a check in that second finds it.
 - **Ask the console** gives that moment's diagnosis, which stays until the next question. It names the oldest standing mishap if there is one, and mends nothing.
 - A mishap that's found earns 20, less 1 for each whole minute that it stood, but at least 5. Each wrong check and each question costs 5. The **score** is that sum, shown as 0 while it's negative, so later points pay off the shortfall first.
-- At four, the report, the timeline and the logbook show it all, and the console names any mishap that's still standing. An insensitive second in which mishaps stood is put down to the oldest. **That isn't always the whole cause:** a later mishap, a poor setting or an empty tray may have done as much, or all of it. The time that the chamber takes to recover after a check goes under the ordinary causes.
+- At four, the report, the timeline and the logbook show it all, the console names the oldest mishap that still stands, and the score is kept with the result. An insensitive second in which mishaps stood is put down to the oldest. **That isn't always the whole cause:** a later mishap, a poor setting or an empty tray may have done as much, or all of it. The time that the chamber takes to recover after a check goes under the ordinary causes.
 
 ## Limits
 
@@ -54,7 +54,7 @@ Check **Drill** under New afternoon, with any start, or follow a link such as `?
 
 ## The rules, and how they're kept
 
-**Trails appear only where the vapor is concentrated enough.** It's proved that a layer is ready just when its vapor is between the two limits above, for the afternoon's own chamber, voltage and haze, and so holds at least four times what would saturate it. It's proved that each droplet of a trail, when it forms and at every later age, lies in a ready layer, and that a picture's trails and mist are painted only from points in its ready layers. The saturation curve is only tested. So are the last steps to the screen: that the picture is of the chamber as it is now, and that a point becomes a visible dot at the right pixel. Tests read those pixels back from the canvas. A droplet's glow reaches about a millimeter from it, and so can cross a layer's edge.
+**Trails appear only where the vapor is concentrated enough.** It's proved that a layer is ready just when its vapor is between the two limits above, for the afternoon's own chamber and haze and the voltage that reaches it, and so holds at least four times what would saturate it. It's proved that each droplet of a trail, when it forms and at every later age, lies in a ready layer, and that a picture's trails and mist are painted only from points in its ready layers. The saturation curve is only tested. So are the last steps to the screen: that the picture is of the chamber as it is now, and that a point becomes a visible dot at the right pixel. Tests read those pixels back from the canvas. A droplet's glow reaches about a millimeter from it, and so can cross a layer's edge.
 
 **Every particle leaves a trail in a sensitive chamber.** It's proved that while the clock runs, each particle gets a sighting, which stays until its life is over, and that each one that's counted has a trail. A skip is proved to leave as many sightings as there were particles in its last 19 seconds. The page can run the afternoon in no other way. It's also proved that a picture paints each of its trails that's due, and its mist and fog. That the page passes the sightings on to the picture, that a skip's are the ones that watching would have given, and that the paint can be seen are only tested.
 
@@ -62,15 +62,24 @@ Check **Drill** under New afternoon, with any start, or follow a link such as `?
 
 **The estimated rate excludes insensitive time, and has no figure until there's sensitive time.** It's proved that a second and its particles are counted just when the chamber is sensitive, that the rate is those trails over those seconds to the nearest tenth, that an insensitive second never moves it, and that there's no estimate exactly when there has been no sensitive second. The corrected count and the percentage of sensitive time are proved in the same way. The timeline is proved to have a sample for each half minute, which holds the estimate and the ready and foggy layers of that moment, and never changes. Its scale is proved to have room for every estimate, though the likely range may run off it. That range is only tested, over 400 afternoons, and so is how the page shows and draws these figures.
 
+Those rules are proved for drills as well, which have three more.
+
+**A drill has the same particles as the ordinary afternoon.** That follows from the proof above, since only the number and the second decide them. A generated test also plays each drill beside an ordinary afternoon whose controls are turned by hand to match the mishaps, and expects the same particles, chamber and count in every second.
+
+**Nothing that a member does changes the mishaps.** It's proved that a drill's five mishaps have the kinds and times that its number gives, whatever is done, and that each is in its quarter hour. That the kinds are about equally common is only tested, over all the numbers.
+
+**Until four, nothing gives away a mishap that hasn't been found or asked about.** The compiler keeps the mishaps and the logbook's causes from the page, which gets only what the afternoon hands out. It's proved that until four this has no diagnosis unless one is asked for, no list of mishaps and no losses, that its spells have no causes and break only where the look changes, and that the score doesn't depend on a mishap that hasn't been found. What the page makes of that is only tested: two drills whose mishaps can't affect the chamber have to read the same until four.
+
 These are proved too:
 
+- While a mishap stands, its control is held back as the table above says, and the others are left alone. Only a check mends one. It mends just the standing mishaps of its kind, or else counts as wrong. A question is counted, names the oldest standing mishap or else what an ordinary afternoon would, and mends nothing. Neither can be done after four. The score follows the rule above, and is never over 100. The buttons, their words, the report and the timeline's marks are only tested.
 - Turning a control sets it, within its range, and changes nothing else. Adding ice moves a whole spare block to the tray if there's one and it fits, and changes nothing else.
-- In each second the lid, the plate and the stray ions move toward what the controls and the ice allow, and the bottle drips at the rate that's set. How fast they move, how cold the ice can keep the plate, and how many ions a voltage leaves are only tested.
+- In each second the lid, the plate and the stray ions move toward what the controls, the ice and any mishaps allow, and the bottle drips at the rate that's set unless its tube is blocked. How fast they move, how cold the ice can keep the plate, and how many ions a voltage leaves are only tested.
 - No alcohol is made or lost, and ice that has gone never comes back.
-- The logbook's spells have no gap or overlap, and each second is logged under what the console says of it. Their seconds, sensitive seconds and trails add up to the tally's, and the report's losses add up to the insensitive time, with the worst first.
-- The diagnosis agrees with whether the chamber is sensitive or foggy. It never calls a wet felt dry, asks for ice while the plate can hold its setting, or calls the voltage too high at 200 V or less, or too low at 120 V or more.
-- Its advice can always be followed: the control has room to turn that way, or the block fits. It never turns down a plate that the ice can't hold, or a supply whose bottle is empty. An insensitive chamber goes without advice only if the bottle is empty or no spare block is left.
-- Waiting is never the advice when the air would settle into fog with the felt as wet as it is now. A blank or patchy chamber is then told that fog is coming, and given a control to turn.
+- The logbook's spells have no gap or overlap, and each second is logged under what the console finds, or if it's insensitive, under the oldest mishap that stood in it. Their seconds, sensitive seconds and trails add up to the tally's, and the report's losses add up to the insensitive time, with the worst first.
+- Unless it names a mishap, the diagnosis agrees with whether the chamber is sensitive or foggy. It never calls a wet felt dry, asks for ice while the plate can hold its setting, or calls the voltage too high at 200 V or less, or too low at 120 V or more.
+- Its advice can then always be followed: the control has room to turn that way, or the block fits. It never turns down a plate that the ice can't hold, or a supply whose bottle is empty. An insensitive chamber goes without advice only if the bottle is empty or no spare block is left.
+- Waiting is never the advice when the air would settle into fog with the felt as wet as it is now. If no mishap stands, a blank or patchy chamber is then told that fog is coming, and given a control to turn.
 - The plate or the vapor is waited for only when the air would settle rich enough for trails, with the felt as wet as it is now.
 
 That the air really settles as forecast is only tested, and so is the forecast for a felt that's drying, getting wetter or dripping: from thousands of settings, a test waits when it's told to, and expects no lasting fog, and trails in a chamber that had faded. That fog isn't foretold needlessly, and that the diagnosis names the most useful cause, are only tested too. At every lid and plate that work, a test lets the felt dry or the ice go, and expects that to be named. From thousands of settings, a test does as the console says, and expects the trails back within half an hour. The early warnings, the spread of heat and vapor, the shapes of the tracks, the clock, the drawing of the charts and the notebook are only tested as well. That no second is run after four is checked on every call.
@@ -81,9 +90,9 @@ A proof says nothing of a call that panics, as on an overflow. Those about the p
 
 | In site/src | |
 |-|-|
-| model/ | The rules and their claims, with no vars or views. Start at afternoon.stet |
+| model/ | The rules and their claims, with no vars or views. Start at afternoon.stet. Drills are in mishaps.stet and drill.stet |
 | session.stet, notebook.stet | The page's state and clock, and what it saves |
 | picture/ | The camera, the canvas's painting with its claims, and the timeline's paths |
 | views/ | The panels and dialogs, each beside its styles |
 
-Of Stet's own parts, the page uses the look, icons, dialog, tooltips, list_keys and extra/data_table. The layers have a line of figures in place of tooltips, which keep the words that they opened with. The page leaves tabs, since the viewpoints move one camera and have no panels, and shortcuts, since there are few controls and the keyboard reaches them all. It leaves toasts too, since advice has to stay for as long as its cause does.
+Of Stet's own parts, the page uses the look, icons, dialog, tooltips, list_keys and extra/data_table. The layers have a line of figures in place of tooltips, which keep the words that they opened with. The page leaves tabs, since the viewpoints move one camera and have no panels, and shortcuts, since there are few controls and the keyboard reaches them all. It leaves toasts too, since advice has to stay for as long as its cause does, and a drill's answers until the next.
