@@ -15,6 +15,7 @@ The chamber is yours from two o'clock until four. It's working when you arrive, 
 
 - Adjust the **warm lid**, **cold plate**, **alcohol supply** and **clearing voltage**, and add dry ice when there's room. The console names what's wrong and marks the control to turn. There's one bottle of alcohol and two spare blocks of ice, which is enough if you're careful.
 - Run the clock at 1×, 10× or 60×, or skip five minutes. Pausing holds the trails still, to be looked at from the side or from above.
+- **Skip to next change** runs on to the first second at which the console says something else than it did at the press: another of Sensitive, Patchy, Blank and Foggy, another cause, or an early warning that has come, gone or become another. If nothing changes, it stops at four. It leaves the clock paused, at the speed that you chose, with the last few seconds' trails in the picture.
 - Point at a bar in **Vapor by layer**, or Tab to the chart and use the arrows, to read that layer's temperature and vapor.
 - At four, a report sets your estimate beside the true rate. The browser keeps your last 20 results. An unfinished afternoon isn't kept, so the browser asks before you leave one.
 - **New afternoon** also offers a chamber at room temperature, and one that's been left in a fog. Afternoons with the same number get the same particles, so a link such as `?afternoon=417` lets friends compare. It offers a **Drill** too, in which you find the trouble yourself.
@@ -31,6 +32,7 @@ Check **Drill** under New afternoon, with any start, or follow a link such as `?
 | A lead has come off | The chamber gets 0 V |
 
 - The sliders keep their settings, and the instruments show what's really happening. Until four, the console says only Sensitive, Patchy, Blank or Foggy, and the logbook and the timeline give no causes and join spells that look alike.
+- **Skip to next change** stops only when that one word changes, or at four. Stopping for a cause or a warning that the console is keeping back would give a mishap away.
 - A **check** mends every standing mishap of its kind, or else is a wrong check. A mishap stands from the second at which it's reported to have struck, so a check in that second finds it.
 - **Ask the console** gives that moment's diagnosis, which stays until the next question. It names the oldest standing mishap if there is one, and mends nothing.
 - A mishap that's found earns 20, less 1 for each whole minute that it stood, but at least 5. Each wrong check and each question costs 5. The **score** is that sum, shown as 0 while it's negative, so later points pay off the shortfall first.
