@@ -49,6 +49,7 @@
   margin-bottom: 0.8rem;
 }
 
+.console > header hgroup { flex: 1 1 26rem; }
 .console h1 { margin: 0; font: 400 1.7rem/1.15 var(--font-title); letter-spacing: 0; }
 .console h1 .badge { vertical-align: middle; font-family: var(--font-sans); background: var(--mishap); color: #24060a; }
 .console hgroup p { margin: 0; font-size: 0.85rem; color: var(--muted-foreground); }

@@ -47,6 +47,12 @@ pub fn skip(tab: BrowserTab, minutes: Int) {
   for _ in 0..minutes / 5 { tab.click("Skip 5 min") }
 }
 
+// Returns the time at which the clock stopped.
+pub fn skip_to_change(tab: BrowserTab) -> Text {
+  tab.click("Skip to next change")
+  text_of(tab, ".clock").replace(" pm", "")
+}
+
 pub fn text_of(tab: BrowserTab, selector: Str) -> Text { tab.texts(css(selector)).join(" | ") }
 
 // The particles of afternoon 417 between two times, which are in seconds.

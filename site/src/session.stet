@@ -6,7 +6,7 @@ import ./model/controls { Knob }
 import ./model/findings { Remedy }
 import ./model/mishaps { MishapKind }
 import ./model/particles { AfternoonNumber }
-import ./model/sightings { Sighting, grow_older, skip, watch_a_second }
+import ./model/sightings { Sighting, grow_older, skip, skip_to_change, watch_a_second }
 import ./model/starts { Start }
 import ./notebook
 
@@ -85,6 +85,13 @@ pub fn run_at(chosen: Speed) {
 pub fn skip_ahead() {
   if @is_over { return }
   @sightings = skip(edit @afternoon, skip_minutes * 60)
+  report_if_over()
+}
+
+pub fn skip_to_next_change() {
+  if @is_over { return }
+  skip_to_change(edit @afternoon, edit @sightings)
+  @is_paused = true
   report_if_over()
 }
 

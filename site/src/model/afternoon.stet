@@ -32,6 +32,7 @@ fn Sample.new(reading: Reading, tally: Tally) -> Sample {
 }
 
 pub data Diagnosis { cause: Cause, warning: Warning? }
+pub data Status { condition: Condition, diagnosis: Diagnosis? }
 pub data Answer { second: Int, diagnosis: Diagnosis }
 
 // A check that mended nothing was a wrong one.
@@ -171,6 +172,11 @@ pub fn Afternoon.diagnosis(self) -> Diagnosis? {
   claim if result is some(diagnosis) { @is_diagnosed_by(diagnosis) }
 
   if @is_drilling() { none } else { @examine() }
+}
+
+// All that the console says, which in a drill is only the condition.
+pub fn Afternoon.status(self) -> Status {
+  Status { condition: @reading().condition(), diagnosis: @diagnosis() }
 }
 
 pub fn Afternoon.entries(self) -> List<Entry> {

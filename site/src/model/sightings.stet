@@ -97,6 +97,16 @@ pub fn skip(edit afternoon: Afternoon, seconds: Size) -> List<Sighting> {
   sightings
 }
 
+// Runs the afternoon on until the console says something else, or until four. That may be only a
+// second away, so the sightings from before it stay for as long as they would in any skip.
+pub fn skip_to_change(edit afternoon: Afternoon, edit sightings: List<Sighting>) {
+  at_first = afternoon.status()
+  while not afternoon.is_over() and afternoon.status() == at_first {
+    grow_older(edit sightings, 1.0 / F64(skipped_trail_life))
+    sightings.append(skip(edit afternoon, 1))
+  }
+}
+
 pub fn grow_older(edit sightings: List<Sighting>, by: F64) {
   // A sighting stays until its life is over.
   claim every sighting in old sightings {

@@ -5,7 +5,7 @@ import ../model/particles { Kind }
 import ../model/sightings
 import ../model/space { Point }
 import ../model/trails { condense }
-import ../page_helpers { open_paused, skip, text_of }
+import ../page_helpers { open_paused, run_on, skip, skip_to_change, text_of }
 
 with test_tabs
 
@@ -145,6 +145,33 @@ test "from every viewpoint, each trail is painted where its droplets are" {
     trail = sighting.trail else panic("a sensitive chamber missed one")
     droplets = trail.droplets_at(sighting.age(), afternoon.reading())
     expect is_trail_at(tab, camera_of(tab, chosen), droplets)
+  }
+}
+
+test "a skip to a change leaves the last few seconds' trails, even if it's a second long" {
+  set_time_limit(120s)
+  tab = open_from_the_side()
+  tab.type("Alcohol supply", "4")
+  if each(true, false) {
+    run_on(tab, 93)
+    skip(tab, 35)
+    expect text_of(tab, ".clock") == "2:36:33 pm"
+  }
+
+  expect skip_to_change(tab) == "2:36:34"
+  wait(500ms)
+
+  var afternoon = Afternoon(417, :running)
+  afternoon.turn(:supply, 4)
+  recent = sightings.skip(edit afternoon, 2_194).filter(sighting => sighting.progress < 0.5)
+  expect recent.any(sighting => sighting.progress > 0.05)
+  for sighting in recent {
+    trail = sighting.trail else panic("a sensitive chamber missed one")
+    expect is_trail_at(
+      tab,
+      camera_of(tab, :side),
+      trail.droplets_at(sighting.age(), afternoon.reading()),
+    )
   }
 }
 

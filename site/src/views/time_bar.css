@@ -1,4 +1,5 @@
 .time-bar { display: flex; flex-wrap: wrap; align-items: center; gap: 0.5rem; }
+.skips { display: flex; gap: 0.5rem; }
 
 .clock {
   margin: 0 0.4rem 0 0;
@@ -13,4 +14,5 @@
   .time-bar { width: 100%; }
   .clock { margin-inline-end: auto; }
   .time-bar > button:not(.icon) { flex: 1 1 40%; }
+  .skips, .skips button { flex-grow: 1; }
 }

@@ -31,7 +31,10 @@ pub view TimeBar() {
     if session.is_over {
       <button class="primary" on.click={session.open(:report)}>"Report"</button>
     } else {
-      <button on.click={session.skip_ahead()}>"Skip {skip_minutes} min"</button>
+      <div class="skips">
+        <button on.click={session.skip_ahead()}>"Skip {skip_minutes} min"</button>
+        <button on.click={session.skip_to_next_change()}>"Skip to next change"</button>
+      </div>
     }
     <button on.click={session.open(:setup)}>"New afternoon"</button>
   </div>
