@@ -15,7 +15,7 @@ The chamber is yours from two o'clock until four. It's working when you arrive, 
 
 - Adjust the **warm lid**, **cold plate**, **alcohol supply** and **clearing voltage**, and add dry ice when there's room. The console names what's wrong and marks the control to turn. There's one bottle of alcohol and two spare blocks of ice, which is enough if you're careful.
 - Run the clock at 1×, 10× or 60×, or skip five minutes. Pausing holds the trails still, to be looked at from the side or from above.
-- **Skip to next change** runs on to the first second at which the console says something else than it did at the press: another of Sensitive, Patchy, Blank and Foggy, another cause, or an early warning that has come, gone or become another. If nothing changes, it stops at four. It leaves the clock paused, at the speed that you chose, with the last few seconds' trails in the picture.
+- **Skip to next change** runs on to the first second at which the console no longer says what it did at the press: another of Sensitive, Patchy, Blank and Foggy, another cause, or an early warning that has come, gone or become another. If nothing changes, it stops at four. It leaves the clock paused, at the speed that you chose, with the last few seconds' trails in the picture.
 - Point at a bar in **Vapor by layer**, or Tab to the chart and use the arrows, to read that layer's temperature and vapor.
 - At four, a report sets your estimate beside the true rate. The browser keeps your last 20 results. An unfinished afternoon isn't kept, so the browser asks before you leave one.
 - **New afternoon** also offers a chamber at room temperature, and one that's been left in a fog. Afternoons with the same number get the same particles, so a link such as `?afternoon=417` lets friends compare. It offers a **Drill** too, in which you find the trouble yourself.
@@ -32,7 +32,7 @@ Check **Drill** under New afternoon, with any start, or follow a link such as `?
 | A lead has come off | The chamber gets 0 V |
 
 - The sliders keep their settings, and the instruments show what's really happening. Until four, the console says only Sensitive, Patchy, Blank or Foggy, and the logbook and the timeline give no causes and join spells that look alike.
-- **Skip to next change** stops only when that one word changes, or at four. Stopping for a cause or a warning that the console is keeping back would give a mishap away.
+- **Skip to next change** stops only when that one word changes, or at four. Stopping for a cause or a warning that the console is keeping back would give a mishap away. So it runs past a mishap that doesn't change the word, and the minutes count against the score.
 - A **check** mends every standing mishap of its kind, or else is a wrong check. A mishap stands from the second at which it's reported to have struck, so a check in that second finds it.
 - **Ask the console** gives that moment's diagnosis, which stays until the next question. It names the oldest standing mishap if there is one, and mends nothing.
 - A mishap that's found earns 20, less 1 for each whole minute that it stood, but at least 5. Each wrong check and each question costs 5. The **score** is that sum, shown as 0 while it's negative, so later points pay off the shortfall first.
@@ -58,11 +58,13 @@ Check **Drill** under New afternoon, with any start, or follow a link such as `?
 
 **Trails appear only where the vapor is concentrated enough.** It's proved that a layer is ready just when its vapor is between the two limits above, for the afternoon's own chamber and haze and the voltage that reaches it, and so holds at least four times what would saturate it. It's proved that each droplet of a trail, when it forms and at every later age, lies in a ready layer, and that a picture's trails and mist are painted only from points in its ready layers. The saturation curve is only tested. So are the last steps to the screen: that the picture is of the chamber as it is now, and that a point becomes a visible dot at the right pixel. Tests read those pixels back from the canvas. A droplet's glow reaches about a millimeter from it, and so can cross a layer's edge.
 
-**Every particle leaves a trail in a sensitive chamber.** It's proved that while the clock runs, each particle gets a sighting, which stays until its life is over, and that each one that's counted has a trail. A skip is proved to leave as many sightings as there were particles in its last 19 seconds. The page can run the afternoon in no other way. It's also proved that a picture paints each of its trails that's due, and its mist and fog. That the page passes the sightings on to the picture, that a skip's are the ones that watching would have given, and that the paint can be seen are only tested.
+**Every particle leaves a trail in a sensitive chamber.** It's proved that while the clock runs, each particle gets a sighting, which stays until its life is over, and that each one that's counted has a trail. A skip of five minutes is proved to leave as many sightings as there were particles in its last 19 seconds. A skip to a change is made of one-second skips, and the sightings that it leaves are only tested. The page can run the afternoon in no other way. It's also proved that a picture paints each of its trails that's due, and its mist and fog. That the page passes the sightings on to the picture, that a skip's are the ones that watching would have given, and that the paint can be seen are only tested.
 
 **Changing the controls never changes which particles arrive.** It's proved that each second's particles are a function of the afternoon's number and that second, and that turning a control or adding ice changes neither. That they arrive at the stated true rate is only tested.
 
 **The estimated rate excludes insensitive time, and has no figure until there's sensitive time.** It's proved that a second and its particles are counted just when the chamber is sensitive, that the rate is those trails over those seconds to the nearest tenth, that an insensitive second never moves it, and that there's no estimate exactly when there has been no sensitive second. The corrected count and the percentage of sensitive time are proved in the same way. The timeline is proved to have a sample for each half minute, which holds the estimate and the ready and foggy layers of that moment, and never changes. Its scale is proved to have room for every estimate, though the likely range may run off it. That range is only tested, over 400 afternoons, and so is how the page shows and draws these figures.
+
+**Skipping gives the afternoon that watching would have, and a skip to a change passes none.** It's proved that either skip leaves the whole afternoon, with its particles, counts, logbook and timeline, just as watching for as long would. A skip to a change is proved to run for a second or more, never past four, and to stop short of four just at the first second whose condition, cause or warning, as the console shows them, differs from that at the press. The button, the pause, the speed, the focus and the report that follows are only tested.
 
 Those rules are proved for drills as well, which have three more.
 
@@ -70,7 +72,7 @@ Those rules are proved for drills as well, which have three more.
 
 **Nothing that a member does changes the mishaps.** It's proved that a drill's five mishaps have the kinds and times that its number gives, whatever is done, and that each is in its quarter hour. That the kinds are about equally common is only tested, over all the numbers.
 
-**Until four, nothing gives away a mishap that hasn't been found or asked about.** The compiler keeps the mishaps and the logbook's causes from the page, which gets only what the afternoon hands out. It's proved that until four this has no diagnosis unless one is asked for, no list of mishaps and no losses, that its spells have no causes and break only where the look changes, and that the score doesn't depend on a mishap that hasn't been found. What the page makes of that is only tested: two drills whose mishaps can't affect the chamber have to read the same until four.
+**Until four, nothing gives away a mishap that hasn't been found or asked about.** The compiler keeps the mishaps and the logbook's causes from the page, which gets only what the afternoon hands out. It's proved that until four this has no diagnosis unless one is asked for, no list of mishaps and no losses, that its spells have no causes and break only where the look changes, that the score doesn't depend on a mishap that hasn't been found, and that a skip to a change stops only where Sensitive, Patchy, Blank or Foggy becomes another. What the page makes of that is only tested: two drills whose mishaps can't affect the chamber have to read the same until four.
 
 These are proved too:
 

@@ -20,6 +20,24 @@ fn Sighting.new(particle: Particle, reading: Reading, progress: F64) -> Sighting
 
 pub fn Sighting.age(self) -> Age { (@progress * F64(lifetime)).to_int_clamped(0, lifetime) }
 
+// The afternoon a second later, which is none at four.
+fn a_second_after(afternoon: Afternoon) -> Afternoon? {
+  if afternoon.is_over() { return none }
+  var later = afternoon
+  _ = later.run_a_second()
+  later
+}
+
+// The afternoon as it would be after being watched for this many seconds.
+spec fn watched_for(afternoon: Afternoon, seconds: Int) -> Afternoon? {
+  if seconds <= 0 { return afternoon }
+  a_second_after(try watched_for(afternoon, seconds - 1))
+}
+
+spec fn is_as_if_watched(later: Afternoon, earlier: Afternoon) -> Bool {
+  identical(watched_for(earlier, later.tally.seconds - earlier.tally.seconds), some(later))
+}
+
 // Runs the afternoon for a second, and adds a sighting of each particle that passes. A trail stays
 // on the screen for `trail_life` of the afternoon's seconds.
 pub fn watch_a_second(edit afternoon: Afternoon, edit sightings: List<Sighting>, trail_life: F64) {
@@ -28,6 +46,7 @@ pub fn watch_a_second(edit afternoon: Afternoon, edit sightings: List<Sighting>,
   spec earlier = (old sightings).size
   claim afternoon.tally.seconds == old afternoon.tally.seconds + 1
   claim afternoon.number == old afternoon.number
+  claim identical(a_second_after(old afternoon), some(afternoon))
   claim sightings.size == earlier + particles.size
     and identical(sightings[..earlier], old sightings)
   claim every index, particle in particles {
@@ -71,6 +90,7 @@ const skipped_trail_life = 20
 pub fn skip(edit afternoon: Afternoon, seconds: Size) -> List<Sighting> {
   claim afternoon.tally.seconds == min(old afternoon.tally.seconds + seconds, length)
   claim afternoon.number == old afternoon.number
+  claim is_as_if_watched(afternoon, old afternoon)
 
   // Each particle of the last 19 seconds has a sighting.
   claim result.size
@@ -81,6 +101,7 @@ pub fn skip(edit afternoon: Afternoon, seconds: Size) -> List<Sighting> {
   end = min(afternoon.tally.seconds + seconds, length)
   for second in afternoon.tally.seconds..end {
     invariant afternoon.tally.seconds == second and afternoon.number == old afternoon.number
+    invariant is_as_if_watched(afternoon, old afternoon)
     invariant sightings.size
       == afternoon.arrived
         - arrived_by(afternoon.number, min(second, max(end - 19, old afternoon.tally.seconds)))
@@ -97,11 +118,38 @@ pub fn skip(edit afternoon: Afternoon, seconds: Size) -> List<Sighting> {
   sightings
 }
 
+spec fn says_the_same(one: Afternoon, other: Afternoon) -> Bool {
+  one.reading().condition() == other.reading().condition() and one.diagnosis() == other.diagnosis()
+}
+
+spec fn is_unchanged_before(afternoon: Afternoon, second: Int) -> Bool {
+  every seconds in 0..second - afternoon.tally.seconds {
+    watched_for(afternoon, seconds) is some(later) and says_the_same(later, afternoon)
+  }
+}
+
 // Runs the afternoon on until the console says something else, or until four. That may be only a
 // second away, so the sightings from before it stay for as long as they would in any skip.
 pub fn skip_to_change(edit afternoon: Afternoon, edit sightings: List<Sighting>) {
+  claim afternoon.tally.seconds > old afternoon.tally.seconds or (old afternoon).is_over()
+  claim afternoon.tally.seconds <= 7_200
+  claim is_as_if_watched(afternoon, old afternoon)
+
+  // It stops at a change or at four, and passes no change on the way.
+  claim afternoon.is_over() or not says_the_same(afternoon, old afternoon)
+  claim is_unchanged_before(old afternoon, afternoon.tally.seconds)
+
+  // In a drill, it never stops for something that members can't see.
+  claim if afternoon.is_drilling() {
+    afternoon.reading().condition() != (old afternoon).reading().condition()
+  }
+
   at_first = afternoon.status()
   while not afternoon.is_over() and afternoon.status() == at_first {
+    invariant afternoon.tally.seconds >= old afternoon.tally.seconds
+    invariant is_as_if_watched(afternoon, old afternoon)
+    invariant is_unchanged_before(old afternoon, afternoon.tally.seconds)
+
     grow_older(edit sightings, 1.0 / F64(skipped_trail_life))
     sightings.append(skip(edit afternoon, 1))
   }
