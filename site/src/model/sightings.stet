@@ -148,6 +148,8 @@ pub fn skip_to_change(edit afternoon: Afternoon, edit sightings: List<Sighting>)
   while not afternoon.is_over() and afternoon.status() == at_first {
     invariant afternoon.tally.seconds >= old afternoon.tally.seconds
     invariant is_as_if_watched(afternoon, old afternoon)
+
+    // Each second is run only after the console was seen to say the same, so no change is passed.
     invariant is_unchanged_before(old afternoon, afternoon.tally.seconds)
 
     grow_older(edit sightings, 1.0 / F64(skipped_trail_life))
