@@ -41,7 +41,7 @@ Check **Drill** under New afternoon, with any start, or follow a link such as `?
 ## Limits
 
 - An unfinished afternoon doesn't survive a reload. The browser only asks before leaving, and a phone may not.
-- A felt that's about to overfill isn't foreseen. From room temperature at 30 °C, −30 °C, 15 mL/h and 160 V, the advice is to wait until the felt drips at 2:03:30, and no trail ever forms. A fog can be called clearing just before that too.
+- A felt that's about to overfill isn't foreseen. From room temperature at 30 °C, −30 °C, 15 mL/h and 160 V, the advice is to wait until the felt drips at 2:03:31, and no trail forms until the bottle is empty, at 2:41. A fog can be called clearing just before that too.
 - "Fog is coming" doesn't allow for a felt that dries first. At 40 °C, −30 °C, 0 mL/h and 160 V it's said for three minutes, and trails come in its place.
 - A passing fog has no words of its own. Turning the lid and the plate well down together chills the vapor that's in the air, and that fog is called clearing from the moment it forms.
 
@@ -56,39 +56,68 @@ Check **Drill** under New afternoon, with any start, or follow a link such as `?
 
 ## The rules, and how they're kept
 
-**Trails appear only where the vapor is concentrated enough.** It's proved that a layer is ready just when its vapor is between the two limits above, for the afternoon's own chamber and haze and the voltage that reaches it, and so holds at least four times what would saturate it. It's proved that each droplet of a trail, when it forms and at every later age, lies in a ready layer, and that a picture's trails and mist are painted only from points in its ready layers. The saturation curve is only tested. So are the last steps to the screen: that the picture is of the chamber as it is now, and that a point becomes a visible dot at the right pixel. Tests read those pixels back from the canvas. A droplet's glow reaches about a millimeter from it, and so can cross a layer's edge.
+The proofs are about the model, and about which droplets a picture paints. **What the page makes of them is only tested:** its clock, buttons, words, figures, charts, report and saved results, and that the picture is of the chamber as it is now, with each droplet visible in the right place. A proof also says nothing of a call that panics, as on an overflow, and those about the picture rest on Stet's experimental model of a page.
 
-**Every particle leaves a trail in a sensitive chamber.** It's proved that while the clock runs, each particle gets a sighting, which stays until its life is over, and that each one that's counted has a trail. A skip of five minutes is proved to leave as many sightings as there were particles in its last 19 seconds. A skip to a change is made of one-second skips, and the sightings that it leaves are only tested. The page can run the afternoon in no other way. It's also proved that a picture paints each of its trails that's due, and its mist and fog. That the page passes the sightings on to the picture, that a skip's are the ones that watching would have given, and that the paint can be seen are only tested.
+### In every afternoon, drills included
 
-**Changing the controls never changes which particles arrive.** It's proved that each second's particles are a function of the afternoon's number and that second, and that turning a control or adding ice changes neither. That they arrive at the stated true rate is only tested.
+**Trails appear only where the vapor is concentrated enough.** A layer is *ready* when its vapor is rich enough for a trail but not for fog, by the limits above. It's proved that this is judged from the chamber as it is and the voltage that reaches it, and that trails and mist are painted only in ready layers, however old the trail. How much vapor saturates air at each temperature is only tested. A droplet's glow reaches about a millimeter, and so can cross a layer's edge.
 
-**The estimated rate excludes insensitive time, and has no figure until there's sensitive time.** It's proved that a second and its particles are counted just when the chamber is sensitive, that the rate is those trails over those seconds to the nearest tenth, that an insensitive second never moves it, and that there's no estimate exactly when there has been no sensitive second. The corrected count and the percentage of sensitive time are proved in the same way. The timeline is proved to have a sample for each half minute, which holds the estimate and the ready and foggy layers of that moment, and never changes. Its scale is proved to have room for every estimate, though the likely range may run off it. That range is only tested, over 400 afternoons, and so is how the page shows and draws these figures.
+**Every particle leaves a trail in a sensitive chamber.** It's proved that each counted particle has a trail, that a running clock keeps each trail until it has faded, and that a picture paints every trail that it's given once it's due. Which trails are left in the picture after a skip is only tested.
 
-**Skipping gives the afternoon that watching would have, and a skip to a change passes none.** It's proved that either skip leaves the whole afternoon, with its particles, counts, logbook and timeline, just as watching for as long would. A skip to a change is proved to run for a second or more, never past four, and to stop short of four just at the first second whose condition, cause or warning, as the console shows them, differs from that at the press. The button, the pause, the speed, the focus and the report that follows are only tested.
+**Changing the controls never changes which particles arrive.** It's proved that the afternoon's number alone decides each second's particles. That they arrive at the stated true rate is only tested.
 
-Those rules are proved for drills as well, which have three more.
+**The estimated rate excludes insensitive time, and has no figure until there's sensitive time.** It's proved that a second and its particles are counted just when the chamber is sensitive, that the rate is those trails over those seconds to the nearest tenth, and that there's no estimate exactly when there has been no sensitive second. The corrected count and the percentage of sensitive time are proved too. The likely range is only tested, over 400 afternoons.
 
-**A drill has the same particles as the ordinary afternoon.** That follows from the proof above, since only the number and the second decide them. A generated test also plays each drill beside an ordinary afternoon whose controls are turned by hand to match the mishaps, and expects the same particles, chamber and count in every second.
+**Skipping gives the afternoon that watching would have.** It's proved that either skip leaves the same particles, counts, logbook and timeline as watching for as long.
 
-**Nothing that a member does changes the mishaps.** It's proved that a drill's five mishaps have the kinds and times that its number gives, whatever is done, and that each is in its quarter hour. That the kinds are about equally common is only tested, over all the numbers.
+**A skip to a change passes no change in what the console says.** It's proved to run for a second or more, and to stop at the first such change, or else at four. That the change is worth stopping for isn't proved.
 
-**Until four, nothing gives away a mishap that hasn't been found or asked about.** The compiler keeps the mishaps and the logbook's causes from the page, which gets only what the afternoon hands out. It's proved that until four this has no diagnosis unless one is asked for, no list of mishaps and no losses, that its spells have no causes and break only where the look changes, that the score doesn't depend on a mishap that hasn't been found, and that a skip to a change stops only where Sensitive, Patchy, Blank or Foggy becomes another. What the page makes of that is only tested: two drills whose mishaps can't affect the chamber have to read the same until four.
+**The records add up.** It's proved that:
 
-These are proved too:
+- The logbook has no gap or overlap, and its time and trails match the count's. Each second goes under the console's diagnosis, except that an insensitive one goes under the oldest mishap, if any stood.
+- The report's losses add up to the insensitive time, with the worst first.
+- The timeline keeps the estimate and the ready and foggy layers of each half minute, and never changes them. Its scale has room for every estimate, though the likely range may run off it.
 
-- While a mishap stands, its control is held back as the table above says, and the others are left alone. Only a check mends one. It mends just the standing mishaps of its kind, or else counts as wrong. A question is counted, names the oldest standing mishap or else what an ordinary afternoon would, and mends nothing. Neither can be done after four. The score follows the rule above, and is never over 100. The buttons, their words, the report and the timeline's marks are only tested.
-- Turning a control sets it, within its range, and changes nothing else. Adding ice moves a whole spare block to the tray if there's one and it fits, and changes nothing else.
-- In each second the lid, the plate and the stray ions move toward what the controls, the ice and any mishaps allow, and the bottle drips at the rate that's set unless its tube is blocked. How fast they move, how cold the ice can keep the plate, and how many ions a voltage leaves are only tested.
+**The controls do what they say.** It's proved that:
+
+- Turning a control sets it, within its range. Adding ice moves a whole spare block to the tray, if there's one and it fits. Neither changes anything else.
+- Each second, the lid, the plate and the stray ions move toward what the controls, the ice and any mishaps allow. The bottle drips at the rate that's set, unless it's empty or its tube is blocked.
 - No alcohol is made or lost, and ice that has gone never comes back.
-- The logbook's spells have no gap or overlap, and each second is logged under what the console finds, or if it's insensitive, under the oldest mishap that stood in it. Their seconds, sensitive seconds and trails add up to the tally's, and the report's losses add up to the insensitive time, with the worst first.
-- Unless it names a mishap, the diagnosis agrees with whether the chamber is sensitive or foggy. It never calls a wet felt dry, asks for ice while the plate can hold its setting, or calls the voltage too high at 200 V or less, or too low at 120 V or more.
-- Its advice can then always be followed: the control has room to turn that way, or the block fits. It never turns down a plate that the ice can't hold, or a supply whose bottle is empty. An insensitive chamber goes without advice only if the bottle is empty or no spare block is left.
-- Waiting is never the advice when the air would settle into fog with the felt as wet as it is now. If no mishap stands, a blank or patchy chamber is then told that fog is coming, and given a control to turn.
-- The plate or the vapor is waited for only when the air would settle rich enough for trails, with the felt as wet as it is now.
 
-That the air really settles as forecast is only tested, and so is the forecast for a felt that's drying, getting wetter or dripping: from thousands of settings, a test waits when it's told to, and expects no lasting fog, and trails in a chamber that had faded. That fog isn't foretold needlessly, and that the diagnosis names the most useful cause, are only tested too. At every lid and plate that work, a test lets the felt dry or the ice go, and expects that to be named. From thousands of settings, a test does as the console says, and expects the trails back within half an hour. The early warnings, the spread of heat and vapor, the shapes of the tracks, the clock, the drawing of the charts and the notebook are only tested as well. That no second is run after four is checked on every call.
+How fast things move, how cold the ice keeps the plate, how many ions a voltage leaves, how heat and vapor spread, and the shapes of the trails are only tested. That no second is run after four is checked on every call.
 
-A proof says nothing of a call that panics, as on an overflow. Those about the picture also rest on Stet's experimental model of a page.
+### The diagnosis
+
+Whenever the console isn't naming a mishap, it's proved that:
+
+- **It agrees with the chamber** about being sensitive or foggy.
+- **It doesn't blame what's in order.** It never calls a felt too dry that's at least half wet, asks for ice while the plate can hold its setting, or calls the voltage too high at 200 V or less, or too low at 120 V or more.
+- **Its advice can be followed.** The control has room to turn that way, or the block fits. It never asks for a colder plate when the ice can't hold the present setting, or for a change of supply when the bottle is empty. An insensitive chamber goes without advice only if the bottle is empty or no spare block is left.
+- **It never advises waiting when fog is forecast.** A blank or patchy chamber is then told that fog is coming, and given a control to turn.
+- **It says to wait for the plate or the vapor only when trails are forecast.** This doesn't cover "The felt is soaking up alcohol".
+
+Those forecasts are of where the air would settle if the felt stayed as wet as it is now, and didn't drip. The rest is only tested:
+
+- **Waiting works.** From thousands of settings, a test waits when it's told to, and expects no lasting fog, and trails in a chamber that had faded. It keeps the tray filled and stops the felt from overfilling, so a member who only waits may do worse.
+- **The advice brings the trails back.** From thousands of settings, a test does as the console says, and expects them within half an hour.
+- **The most useful cause is named.** At every lid and plate that work, a test lets the felt dry or the ice go, and expects that to be named. Another checks that fog isn't foretold needlessly when the felt stays wet.
+- **The early warnings are true and timely.** Only a few cases are tested, and REVIEWS.md has two in which a warning is wrong.
+
+### In a drill
+
+**A drill has the same particles as the ordinary afternoon.** That's proved, since the number alone decides them.
+
+**Nothing that a member does changes the mishaps.** It's proved that the afternoon's number alone decides their kinds and times, and that each strikes in its quarter hour. That the kinds are about equally common is only tested.
+
+**Until four, a mishap shows only by what it does to the chamber and its instruments, unless it's found or asked about.** It's proved that until then there's no unasked diagnosis, no list of mishaps and no causes in the logbook, and that spells which look alike are joined. It's also proved that the score doesn't depend on an unfound mishap, and that a skip to a change stops only when Sensitive, Patchy, Blank or Foggy becomes another. That the page gives nothing else away is only tested, on two drills whose mishaps have no effect.
+
+**Mishaps, checks, questions and the score work as described under Drills.** It's proved that:
+
+- A standing mishap holds its control back as the table says, and leaves the others alone.
+- Only a check mends one. It mends just the standing mishaps of its kind, or else counts as wrong.
+- A question is counted, and names the oldest standing mishap, or else what an ordinary afternoon would.
+- No check or question is taken after four.
+- The score follows the rule above, and is never over 100.
 
 ## The code
 
