@@ -44,3 +44,51 @@ README.md names each of these gaps. Each was seen on the page, and could mislead
 - **Is it all right that "Fog is coming" can be wrong?** From room temperature with 40, −30, 0, 160, it's said until 2:03:20, and trails come at 2:04:23. With 10, −36, 5, 160, it's said from 2:06 to 2:54, and no fog comes.
 - **Should a drill blame only the oldest mishap?** In drill 417, left alone, the report puts 98 min 32 s down to "The tube is blocked". The chamber was already blank when the tube blocked, and the same afternoon with no mishaps loses just the same time.
 - **Should a drill offer "Skip to next change", or warn about it?** In drill 417 with the supply at 4, the third press runs from 2:33:22 to four, with all five mishaps unfound, and a score of 0 is kept.
+
+## 2027-01-09, a second review, of commit 02710d9
+
+Three more bugs were found, two of them in the diagnosis. None changes a count, a rate or a score, or loses a result. The code hasn't changed since the first review, so its bugs still stand.
+
+### What was tried
+
+This review looked where the first didn't.
+
+- **One control turned in a working chamber.** At each of the 1,950 settings of lid, plate and supply that stay sensitive from 2:10 to 2:30 at 160 V, the model's voltage was set to 0 and to 600 at 2:15, and the cause was read a minute later.
+- **Whole afternoons in which the ice is topped up,** 43,470 of them in the model, from all three starts. They were searched for causes that flicker, long waits, and fading that came with no warning.
+- **What the canvas really paints, in Chromium.** In 250 paused pictures from the side, at random settings and speeds and in drills too, all 237,224 squares of trail and mist were centered in a layer that the chart called ready.
+- **The built page, in Chromium:** sorting the logbook and then beginning a drill, scrolling a logbook of 128 rows, going from the report to the dialog and back, leaving and coming back with Back, serving it from a subfolder, a processor slowed six times (the longest skip took 1.8 s), a tablet and a phone on its side, whether buttons move during a drill, and a high-contrast theme.
+
+Not tried: another browser, a real phone, or a screen reader.
+
+### Bugs
+
+All were seen on the page, in afternoon 417, already running. Settings are lid, plate, supply and voltage, and are made at 2:00:00 with the clock paused.
+
+**1. When the voltage alone stops the trails, the console can blame the plate or the lid.**
+
+- Input: set 28, −34, 4, 160. At 2:15:00, set 0 V. Add ice at 2:35 and 3:10.
+- Right answer: "The voltage is too low". Left at 160 V, this afternoon is sensitive for 100% of the time. Going back to 160 V at 2:25 brings the trails back in 20 s.
+- What it did: from 2:15:03 it said "The plate is too cold. The cold layers are so overloaded that they condense by themselves", and marked only the plate. At 2:25 stray ions were at 100%, and the beam held at most 6.2 times saturation, where README.md says that clean air fogs from 8.5. **The report put 104 min 30 s down to the plate, and 28 s to the voltage.**
+- It happens with too high a voltage too. Set 26, −26, 5, 160, and 600 V at 2:15:00. With the clock still paused, Sensitive becomes Blank: "The plate is too warm. The air above the plate isn't cold enough for the vapor to condense". At 2:25 it still says so, while Vapor by layer says "trails are swept away" of every layer in the beam. Setting 160 V makes it Sensitive at once.
+- Of the 1,950 working settings, the lid or the plate was blamed at 65 for 0 V, and at 22 for 600 V.
+
+**2. A steady fog's cause flickers, and floods the logbook.**
+
+- Input: set 46, −36, 4, 40. Add ice at 2:30 and 3:05, and keep pressing "Skip to next change".
+- Right answer: one cause, or one change of cause. From 3:20 to 3:30 nothing is touched, the chamber is Foggy, the felt is 19% wet, and stray ions are at 42%.
+- What it did: from 3:24:41 to 3:26:48 it changed 77 times between "The voltage is too low" and "The lid is too hot", and the mark jumped between the two sliders. Each change took a press, and **the logbook had 79 rows by 3:30,** many of them one second long.
+- This is rare: of the 43,470 afternoons, only these settings did it, from each of the three starts. It's like the first review's bug 1, but it's the cause that flickers here, so the records are affected too.
+
+**3. In a light high-contrast theme, the trails can hardly be seen.**
+
+- Input: have Chromium emulate `forced-colors: active` with a light scheme, as a light contrast theme on Windows would. Skip five minutes, and choose "Side".
+- Right answer: trails that stand out, and sliders that show their range. A member chooses such a theme in order to see better.
+- What it did: the chamber's background turned white, and the trails stayed nearly white on it. The four sliders had no tracks, the gauges had no bars, and the timeline's key had no color for Ready or Fog.
+
+### For the owner to decide
+
+Each was seen on the page, in afternoon 417. README.md names the first two gaps.
+
+- **Should there be advice once the bottle is empty?** Already running, with the supply at 15 and ice added at 2:35, the trails fade at 3:06:06. The console marks no control, and says "A cooler lid uses less". Turning the lid down to 25 °C brings no trails back. Turning the plate down to −38 °C does, in 27 s, and they last for nearly ten minutes.
+- **Should a drying felt always be warned of?** Already running, with 24, −30, 2, 160, there's no warning at all before the trails fade at 2:18:45 with "The felt is too dry". So "Skip to next change" runs straight to the fade.
+- **Should the link carry the start?** Begin a drill that's "Left in a fog", and its link opens one that's "Already running". Friends who compare scores by that link get the same particles and mishaps, but another chamber. And a page that's opened with no number doesn't put its number in the address, so that address gives a friend other particles.
