@@ -8,6 +8,13 @@ pub fn open_paused(address: Str = "/?afternoon=417") -> BrowserTab {
   tab
 }
 
+pub fn set_controls(tab: BrowserTab, lid: Int, plate: Int, supply: Int, volts: Int) {
+  tab.type("Warm lid", "{lid}")
+  tab.type("Cold plate", "{plate}")
+  tab.type("Alcohol supply", "{supply}")
+  tab.type("Clearing voltage", "{volts}")
+}
+
 // Begins a drill from room temperature, and makes these settings with the clock paused.
 pub fn open_warm_drill(number: Int, lid: Int, plate: Int, supply: Int, volts: Int) -> BrowserTab {
   tab = open_paused()
@@ -17,10 +24,7 @@ pub fn open_warm_drill(number: Int, lid: Int, plate: Int, supply: Int, volts: In
   tab.type("Afternoon number", "{number}")
   tab.click("Begin")
   tab.click("Pause")
-  tab.type("Warm lid", "{lid}")
-  tab.type("Cold plate", "{plate}")
-  tab.type("Alcohol supply", "{supply}")
-  tab.type("Clearing voltage", "{volts}")
+  set_controls(tab, lid, plate, supply, volts)
   tab
 }
 

@@ -1,5 +1,5 @@
 import test_tabs { BrowserTab, css, wait }
-import ../page_helpers { open_paused, skip, text_of }
+import ../page_helpers { open_paused, run_on, set_controls, skip, skip_to_change, text_of }
 
 with test_tabs
 
@@ -12,10 +12,7 @@ fn open_warm(lid: Int, plate: Int, supply: Int, volts: Int) -> BrowserTab {
   tab.type("Afternoon number", "417")
   tab.click("Begin")
   tab.click("Pause")
-  tab.type("Warm lid", "{lid}")
-  tab.type("Cold plate", "{plate}")
-  tab.type("Alcohol supply", "{supply}")
-  tab.type("Clearing voltage", "{volts}")
+  set_controls(tab, lid, plate, supply, volts)
   tab
 }
 
@@ -68,6 +65,71 @@ test "a lid that's far too hot, or a plate that's far too cold, is marked at onc
   tab.type("Cold plate", "-42")
   tab.type("Alcohol supply", "4")
   expect advice_in(tab) == "Blank | Turn the cold plate up. | Cold plate | Turn up"
+}
+
+// The condition, its cause, and any slider that's marked.
+fn blame_in(tab: BrowserTab) -> Text {
+  text_of(tab, ".condition, .diagnosis h2") + " | " + text_of(tab, ".advised label, .advice")
+}
+
+test "no voltage in a chamber that was close to fog is blamed, in the logbook and the report too" {
+  set_time_limit(120s)
+  tab = open_paused()
+  set_controls(tab, 28, -34, 4, 160)
+  skip(tab, 15)
+  tab.type("Clearing voltage", "0")
+  for seconds in [60, 9 * 60] {
+    run_on(tab, seconds)
+    expect blame_in(tab) == "Foggy | The voltage is too low | Clearing voltage | Turn up"
+  }
+
+  for minutes in [10, 35] {
+    skip(tab, minutes)
+    tab.click("Add ice")
+  }
+
+  skip(tab, 50)
+  expect text_of(tab, ".report li span") == "The voltage is too low | 104 min 58 s"
+  expect tab.texts(css(".logbook td"))[..5]
+    == ["2:15:02", "Foggy", "The voltage is too low", "104 min 58 s", "not counted"]
+}
+
+test "a warm lid isn't blamed for having no voltage either" {
+  set_time_limit(120s)
+  tab = open_paused()
+  set_controls(tab, 34, -32, 5, 160)
+  skip(tab, 15)
+  tab.type("Clearing voltage", "0")
+  for seconds in [60, 9 * 60] {
+    run_on(tab, seconds)
+    expect blame_in(tab) == "Foggy | The voltage is too low | Clearing voltage | Turn up"
+  }
+}
+
+test "too high a voltage is blamed in a chamber that had only just vapor enough" {
+  tab = open_paused()
+  set_controls(tab, 26, -26, 5, 160)
+  skip(tab, 15)
+  tab.type("Clearing voltage", "600")
+  for minutes in [0, 10] {
+    skip(tab, minutes)
+    expect blame_in(tab) == "Blank | The voltage is too high | Clearing voltage | Turn down"
+  }
+
+  tab.type("Clearing voltage", "160")
+  expect text_of(tab, ".condition") == "Sensitive"
+}
+
+test "the plate is blamed when it's at fault" {
+  cold = open_paused()
+  set_controls(cold, 28, -50, 4, 160)
+  expect skip_to_change(cold) == "2:00:34"
+  expect blame_in(cold) == "Foggy | The plate is too cold | Cold plate | Turn up"
+
+  warm = open_paused()
+  set_controls(warm, 30, -10, 4, 160)
+  expect skip_to_change(warm) == "2:00:39"
+  expect blame_in(warm) == "Patchy | The plate is too warm | Cold plate | Turn down"
 }
 
 test "a soaking felt isn't waited for with no voltage" {
