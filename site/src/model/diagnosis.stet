@@ -50,9 +50,36 @@ pub spec fn is_sound(
     and (finding.look == :foggy) == (condition == :foggy)
     and is_fair(finding, chamber, controls)
     and is_worth_doing(finding, chamber, controls)
+    and owns_up_to_voltage(finding, chamber, controls)
     and (finding.look != :faded
       or not is_heading_for_fog(chamber, controls)
       or foretells_fog(finding))
+}
+
+// When another voltage is all that's needed, the voltage is what's named. From 120 to 200 V it's in
+// good order, and a dripping felt or a coming fog is more than a voltage can mend.
+spec fn owns_up_to_voltage(finding: Finding, chamber: Chamber, controls: Controls) -> Bool {
+  (air, settled) = (chamber.air, settled_air(chamber, controls))
+  if finding.look == :foggy and controls.volts < 120 and not chamber.is_dripping {
+    finding == :weak_field
+      or (suits(controls.volts, air) and suits(controls.volts, settled))
+      or every volts in 0..=600 { not (suits(volts, air) and suits(volts, settled)) }
+  } else if finding.look == :faded and controls.volts > 200 {
+    finding == :strong_field
+      or is_heading_for_fog(chamber, controls)
+      or every volts in 0..controls.volts {
+        not suits(volts, air) and not (suits(volts, settled) and finding is :warm_plate | :cool_lid)
+      }
+  } else {
+    true
+  }
+}
+
+// This air's whole beam would be ready at this voltage, once the stray ions had settled.
+spec fn suits(volts: Size, air: Air) -> Bool {
+  every layer in beam_start..beam_end {
+    trail_point(volts) <= air.saturation(layer) < clean_fog_point - ions_left_by(volts)
+  }
 }
 
 // A control is advised only if it has room to turn, and hasn't lost its hold on the chamber. This
@@ -82,7 +109,8 @@ spec fn foretells_fog(finding: Finding) -> Bool {
 }
 
 // The club is never sent after a felt, a tray or a voltage that's in good order, nor left to wait
-// for air that's going to be too thin.
+// for air that's going to be too thin. Stray ions aren't blamed for a fog that clean air would
+// have.
 spec fn is_fair(finding: Finding, chamber: Chamber, controls: Controls) -> Bool {
   is_plate_held = chamber.cooler.reach() <= controls.plate * degree
   match finding {
@@ -95,6 +123,9 @@ spec fn is_fair(finding: Finding, chamber: Chamber, controls: Controls) -> Bool 
     :no_ice => not is_plate_held and chamber.cooler.spare_blocks == 0
     :strong_field => controls.volts > gentle_volts
     :weak_field | :weak_field_ahead => controls.volts < ample_volts
+      and every layer in beam_start..beam_end {
+        settled_air(chamber, controls).saturation(layer) < 850
+      }
     else => true
   }
 }
@@ -228,7 +259,7 @@ fn wettest_felt(chamber: Chamber, now: Outlook, arriving: Size) -> InFelt {
 
 fn why_faded(chamber: Chamber, controls: Controls) -> Finding {
   claim result.look == :faded and is_fair(result, chamber, controls)
-  claim is_worth_doing(result, chamber, controls)
+  claim is_worth_doing(result, chamber, controls) and owns_up_to_voltage(result, chamber, controls)
 
   if coming_fog(chamber, controls) is some(cause) { return cause.when_faded }
   now = Outlook(chamber, controls)
@@ -293,7 +324,7 @@ fn ice_finding(chamber: Chamber) -> Finding {
 
 fn why_foggy(chamber: Chamber, controls: Controls) -> Finding {
   claim result.look == :foggy and is_fair(result, chamber, controls)
-  claim is_worth_doing(result, chamber, controls)
+  claim is_worth_doing(result, chamber, controls) and owns_up_to_voltage(result, chamber, controls)
 
   if chamber.is_dripping and drip(controls.supply, chamber.in_bottle) > 0 { return :dripping }
   if Outlook(chamber, controls).fog_cause(controls) is some(cause) { return cause.when_foggy }

@@ -81,6 +81,35 @@ test "at any settings that work, fading is put down to the felt if it dries, or 
   }
 }
 
+test "at any settings that work, whatever a wrong voltage does is put down to the voltage" {
+  set_time_limit(120s)
+  controls = Controls {
+    lid: each(5..=50),
+    plate: each(-50..=-15),
+    supply: each(1, 3, 5, 8),
+    volts: 160,
+  }
+
+  var working = first_chamber(:running)
+  run_for(edit working, controls, 15)
+  var untouched = copy working
+  for _ in 0..=15 {
+    if finding_in(untouched, controls) != :working { return }
+    run_for(edit untouched, controls, 1)
+  }
+
+  for volts in [0, 40, 100, 240, 400, 600] {
+    wrong = Controls { ..controls, volts }
+    cause: Finding = if volts < 160 { :weak_field } else { :strong_field }
+    var chamber = copy working
+    for _ in 0..10 {
+      finding = finding_in(chamber, wrong)
+      if finding != :working { expect finding == cause }
+      run_for(edit chamber, wrong, 1)
+    }
+  }
+}
+
 test "once the cause is put right, the advice is to wait" {
   expect finding_after(1, well_set) == :cooling
   expect finding_in(chamber_after(25, Controls { ..well_set, supply: 0 }), Controls {
