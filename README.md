@@ -40,6 +40,8 @@ Check **Drill** under New afternoon, with any start, or follow a link such as `?
 
 ## Limits
 
+- **A close call goes against the voltage, unless that's from 120 to 200 V.** Below 120 V, it's blamed for any fog that's heading for less than 8.5 times saturation, which clean air could hold. Above 200 V, it's blamed if the beam holds 4 times saturation, or is heading for 3.88 or more. A dripping felt still comes first, and so does a fog that's coming in spite of a high voltage.
+- From 120 to 200 V the voltage is never blamed, and a close call goes against the lid or the plate. At 34 °C, −32 °C and 5 mL/h, 120 V fogs the chamber with "The lid is too hot", though 160 V keeps it clear. Settings that are within 0.12 times saturation of a limit, as these are, are also blamed for the half minute that the chamber takes to recover once the voltage is put right.
 - An unfinished afternoon doesn't survive a reload. The browser only asks before leaving, and a phone may not.
 - A felt that's about to overfill isn't foreseen. From room temperature at 30 °C, −30 °C, 15 mL/h and 160 V, the advice is to wait until the felt drips at 2:03:31, and no trail forms until the bottle is empty, at 2:41. A fog can be called clearing just before that too.
 - "Fog is coming" doesn't allow for a felt that dries first. At 40 °C, −30 °C, 0 mL/h and 160 V it's said for three minutes, and trails come in its place.
@@ -92,6 +94,7 @@ Whenever the console isn't naming a mishap, it's proved that:
 
 - **It agrees with the chamber** about being sensitive or foggy.
 - **It doesn't blame what's in order.** It never calls a felt too dry that's at least half wet, asks for ice while the plate can hold its setting, or calls the voltage too high at 200 V or less, or too low at 120 V or more.
+- **It blames the voltage when another voltage is all that's needed.** A foggy chamber below 120 V is told that it's too low, if it takes another voltage to make the whole beam ready both now and as forecast, unless the felt is dripping. A blank or patchy one above 200 V is told that it's too high, if a lower one would make the whole beam ready now, unless fog is forecast. It's never called too low where clean air is forecast to fog.
 - **Its advice can be followed.** The control has room to turn that way, or the block fits. It never asks for a colder plate when the ice can't hold the present setting, or for a change of supply when the bottle is empty. An insensitive chamber goes without advice only if the bottle is empty or no spare block is left.
 - **It never advises waiting when fog is forecast.** A blank or patchy chamber is then told that fog is coming, and given a control to turn.
 - **It says to wait for the plate or the vapor only when trails are forecast.** This doesn't cover "The felt is soaking up alcohol".
@@ -100,7 +103,7 @@ Those forecasts are of where the air would settle if the felt stayed as wet as i
 
 - **Waiting works.** From thousands of settings, a test waits when it's told to, and expects no lasting fog, and trails in a chamber that had faded. It keeps the tray filled and stops the felt from overfilling, so a member who only waits may do worse.
 - **The advice brings the trails back.** From thousands of settings, a test does as the console says, and expects them within half an hour.
-- **The most useful cause is named.** At every lid and plate that work, a test lets the felt dry or the ice go, and expects that to be named. Another checks that fog isn't foretold needlessly when the felt stays wet.
+- **The most useful cause is named.** At every lid and plate that work, one test lets the felt dry or the ice go, a second turns only the voltage, and each expects that to be named. A third checks that fog isn't foretold needlessly when the felt stays wet.
 - **The early warnings are true and timely.** Only a few cases are tested, and REVIEWS.md has two in which a warning is wrong.
 
 ### In a drill

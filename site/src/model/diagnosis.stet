@@ -168,8 +168,9 @@ fn Outlook.new(chamber: Chamber, controls: Controls) -> Outlook {
 
 fn Outlook.air(self) -> Air { Air.settled(@plate, @lid, vapor_at_felt(@lid, @in_felt)) }
 
-fn Outlook.beam(self) -> List<Int> {
-  air = @air()
+fn Outlook.beam(self) -> List<Int> { beam_of(@air()) }
+
+fn beam_of(air: Air) -> List<Int> {
   List.filled_by(beam_end - beam_start, index => air.saturation(beam_start + index))
 }
 
@@ -191,7 +192,20 @@ fn Outlook.stays_below(self, limit: Int) -> Bool {
   @beam().all(saturation => saturation < limit - margin)
 }
 
-fn Outlook.is_clear(self) -> Bool { @stays_below(clean_fog_point - ions_left_by(@volts)) }
+fn Outlook.fog_point(self) -> Int { clean_fog_point - ions_left_by(@volts) }
+
+fn Outlook.is_clear(self) -> Bool { @stays_below(@fog_point()) }
+
+// Unlike `is_clear`, this leaves no margin.
+fn Outlook.would_fog(self, beam: [Int]) -> Bool {
+  beam.any(saturation => saturation >= @fog_point())
+}
+
+// A weak field takes the blame for any fog that clean air wouldn't have. That's a little more than
+// the strongest field could clear, so a close call never goes against the lid or the plate.
+fn Outlook.blames_ions(self, beam: [Int]) -> Bool {
+  @volts < ample_volts and beam.all(saturation => saturation < clean_fog_point)
+}
 
 // The lid can always be turned down when that's the advice, since at its coolest, and over the
 // mildest plate, it can't make a fog.
@@ -225,7 +239,7 @@ fn Outlook.fog_cause(self, controls: Controls) -> FogCause? {
 
   proof if controls.lid == 5 and controls.plate == -5 { mildest_settings_are_clear(self) }
   if @is_clear() { return none }
-  if Outlook { ..self, volts: max(@volts, ample_volts) }.is_clear() { return :ions }
+  if @blames_ions(@beam()) { return :ions }
   if is_set_cold(controls) { :plate } else { :lid }
 }
 
@@ -261,8 +275,13 @@ fn why_faded(chamber: Chamber, controls: Controls) -> Finding {
   claim result.look == :faded and is_fair(result, chamber, controls)
   claim is_worth_doing(result, chamber, controls) and owns_up_to_voltage(result, chamber, controls)
 
-  if coming_fog(chamber, controls) is some(cause) { return cause.when_faded }
   now = Outlook(chamber, controls)
+  is_field_strong = now.volts > gentle_volts
+
+  // It takes no forecast to see that the field is sweeping away trails that the beam could hold.
+  is_rich = beam_of(chamber.air).all(saturation => saturation >= condensing_point)
+  if is_field_strong and is_rich and not now.would_fog(now.beam()) { return :strong_field }
+  if coming_fog(chamber, controls) is some(cause) { return cause.when_faded }
   if now.has_trails() {
     if dries_too_soon(chamber, controls) { return :drying_felt }
     return if chamber.plate > now.plate + 2 * degree { :cooling } else { :settling }
@@ -272,8 +291,8 @@ fn why_faded(chamber: Chamber, controls: Controls) -> Finding {
   iced = Outlook { ..now, plate: controls.plate * degree }
   gentle = Outlook { ..now, volts: min(now.volts, gentle_volts) }
 
-  // The voltage comes first, since lowering it works at once and uses nothing up.
-  if gentle.has_trails() { return :strong_field }
+  // The voltage comes first, even in a close call, since lowering it is quick and uses nothing up.
+  if is_field_strong and gentle.may_have_trails() { return :strong_field }
   if wet.has_trails() { return felt_finding(chamber, controls) }
   if iced.has_trails() { return ice_finding(chamber) }
 
@@ -327,7 +346,12 @@ fn why_foggy(chamber: Chamber, controls: Controls) -> Finding {
   claim is_worth_doing(result, chamber, controls) and owns_up_to_voltage(result, chamber, controls)
 
   if chamber.is_dripping and drip(controls.supply, chamber.in_bottle) > 0 { return :dripping }
-  if Outlook(chamber, controls).fog_cause(controls) is some(cause) { return cause.when_foggy }
+  now = Outlook(chamber, controls)
+  if now.fog_cause(controls) is some(cause) { return cause.when_foggy }
+
+  // The air is getting thinner, but more voltage would clear this fog without the wait.
+  beam = beam_of(chamber.air)
+  if now.would_fog(beam) and now.blames_ions(beam) { return :weak_field }
   coming_fog(chamber, controls)?.when_foggy else :clearing
 }
 

@@ -110,6 +110,26 @@ test "at any settings that work, whatever a wrong voltage does is put down to th
   }
 }
 
+test "a close call goes against the voltage, unless that's from 120 to 200 V" {
+  warm = fresh_chamber()
+
+  // The beam is heading for 7.61 times saturation at the first, and a little over 4 at the second.
+  rich = Controls { ..well_set, lid: 28, plate: -34 }
+  thin = Controls { ..well_set, lid: 26, plate: -26 }
+  expect finding_in(warm, Controls { ..rich, volts: 100 }) == :weak_field_ahead
+  expect finding_in(warm, Controls { ..rich, volts: 120 }) == :cold_plate_ahead
+  expect finding_in(warm, Controls { ..thin, volts: 220 }) == :strong_field
+  expect finding_in(warm, Controls { ..thin, volts: 200 }) == :warm_plate
+}
+
+test "a lid or a plate that no voltage could make up for is blamed at any voltage" {
+  volts = each(0, 100, 600)
+  expect finding_after(15, Controls { ..well_set, plate: -42, volts }) == :cold_plate
+  expect finding_after(15, Controls { lid: 42, plate: -30, supply: 8, volts }) == :hot_lid
+  expect finding_after(15, Controls { ..well_set, plate: -15, volts }) == :warm_plate
+  expect finding_after(15, Controls { lid: 15, plate: -30, supply: 2, volts }) == :cool_lid
+}
+
 test "once the cause is put right, the advice is to wait" {
   expect finding_after(1, well_set) == :cooling
   expect finding_in(chamber_after(25, Controls { ..well_set, supply: 0 }), Controls {
@@ -157,7 +177,8 @@ test "a lid that's turned down wets the felt from the air, and that fog is fores
   chamber = chamber_after(3, Controls { lid: 38, plate: -5, supply: 0, volts: 160 })
   controls = Controls { lid: 10, plate: -46, supply: 0, volts: 40 }
   expect Outlook(chamber, controls).is_clear() and waiting_ends_in_fog(chamber, controls)
-  expect finding_in(chamber, controls) == :cold_plate_ahead
+  expect not waiting_ends_in_fog(chamber, Controls { ..controls, volts: 160 })
+  expect finding_in(chamber, controls) == :weak_field_ahead
 }
 
 test "a fog that will clear by itself doesn't make the settings wrong" {
