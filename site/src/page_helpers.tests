@@ -57,6 +57,16 @@ pub fn skip_to_change(tab: BrowserTab) -> Text {
   text_of(tab, ".clock").replace(" pm", "")
 }
 
+pub fn skip_to_four(tab: BrowserTab) {
+  while skip_to_change(tab) != "4:00:00" {}
+}
+
+// Whether the open dialog's heading is wholly inside it, and so inside the window.
+pub fn is_heading_in_view(tab: BrowserTab) -> Bool {
+  (frame, heading) = (tab.bounding_box(css("dialog")), tab.bounding_box(css("dialog h2")))
+  0.0 <= frame.y <= heading.y and heading.y + heading.height <= frame.y + frame.height
+}
+
 pub fn text_of(tab: BrowserTab, selector: Str) -> Text { tab.texts(css(selector)).join(" | ") }
 
 // The particles of afternoon 417 between two times, which are in seconds.

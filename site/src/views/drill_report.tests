@@ -1,5 +1,7 @@
 import test_tabs { BrowserTab, css }
-import ../page_helpers { open_drill, open_paused, run_on, skip, text_of }
+import ../page_helpers {
+  is_heading_in_view, open_drill, open_paused, run_on, skip, skip_to_four, text_of,
+}
 
 with test_tabs
 
@@ -45,6 +47,22 @@ test "a drill that's left alone scores 0, and has the same mishaps when it's run
     "A lead has come off | 3:16:40 | 3:17:00 | 20",
     "The tube is blocked | 3:30:02 | never found | 0",
   ]
+}
+
+test "on a phone, a drill's report opens at its heading, and does again after it's been scrolled" {
+  set_time_limit(120s)
+  (width, height) = each((390, 664), (320, 568), (844, 390))
+  tab = open_paused("/?afternoon=417&drill=1")
+  tab.resize(width, height)
+  skip_to_four(tab)
+  expect text_of(tab, ".report h2") == "Sensitive for 8% of the afternoon"
+  expect is_heading_in_view(tab)
+
+  tab.scroll_by(css("dialog"), 0.0, 2000.0)
+  expect not is_heading_in_view(tab)
+  tab.click("Look back")
+  tab.click("Report")
+  expect is_heading_in_view(tab)
 }
 
 test "insensitive time is put down to the oldest mishap, though a dry felt came first" {
