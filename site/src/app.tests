@@ -1,5 +1,7 @@
 import test_tabs { css, open_blank_tab, open_tab, wait }
-import ./page_helpers { open_paused, open_warm_drill, particles_between, skip, text_of }
+import ./page_helpers {
+  is_heading_in_view, open_paused, open_warm_drill, particles_between, skip, skip_to_four, text_of,
+}
 
 with test_tabs
 
@@ -141,6 +143,28 @@ test "the console fits a phone, a tablet and a laptop" {
   skip(tab, 15)
   expect not tab.overflows_horizontally(css("html"))
   expect not tab.overflows_horizontally(css(".controls"))
+}
+
+table opener(sheet: session.Sheet) -> Str {
+  :setup  => "New afternoon"
+  :report => "Report"
+}
+
+test "every dialog opens at its heading, with the focus inside it, in a window of any shape" {
+  set_time_limit(120s)
+  tab = open_paused(each("/?afternoon=417", "/?afternoon=417&drill=1"))
+  skip_to_four(tab)
+  tab.press("escape")
+  for width in [320, 568, 1280] {
+    for height in [240, 390, 664] {
+      tab.resize(width, height)
+      for sheet in session.Sheet.all {
+        tab.click(opener(sheet))
+        expect is_heading_in_view(tab) and tab.count(css("dialog :focus")) == 1
+        tab.press("escape")
+      }
+    }
+  }
 }
 
 test "whatever has a tip can take the focus, apart from the spells, which the logbook lists" {
