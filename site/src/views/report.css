@@ -1,5 +1,5 @@
 .report { display: grid; gap: 0.9rem; }
-h2 { margin: 0 0 0.2rem; font: 400 1.55rem/1.2 var(--font-title); letter-spacing: 0; }
+h2 { margin: 0 0 0.2rem; font: 400 1.55rem/1.2 var(--font-title); letter-spacing: 0; outline: none; }
 h3 { margin: 0; font-size: 0.95rem; }
 p { margin: 0; color: var(--muted-foreground); }
 .flawless { color: var(--sensitive); }

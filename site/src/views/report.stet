@@ -25,7 +25,10 @@ pub view Report() {
   <dialog.Dialog aria-label="Report" style.width="33rem" on.close={session.close_sheet()}>
     <div class="report">
       <hgroup>
-        <h2>"Sensitive for {@afternoon.tally.sensitive_percent()}% of the afternoon"</h2>
+        // A dialog scrolls to its focus, which would otherwise be on a control far below.
+        <h2 tabindex="-1" autofocus>
+          "Sensitive for {@afternoon.tally.sensitive_percent()}% of the afternoon"
+        </h2>
         <p>
           "You counted {@afternoon.tally.trails.with_commas()} of the "
           "{@afternoon.arrived.with_commas()} particles that passed."
