@@ -1,5 +1,6 @@
-import ./helpers { chamber_after, well_set }
+import ./helpers { chamber_after, run_for, well_set }
 import ./reading { Reading }
+import ./starts { first_chamber, first_controls }
 
 // Runs a working chamber until it fails, and returns the warning that was up two minutes before.
 fn warning_before_failure(controls: Controls) -> Warning? {
@@ -36,4 +37,32 @@ test "a warning goes once it's heeded, and a chamber in good order has none" {
 
   // The bottle has a milliliter left.
   expect warning(chamber_after(38, Controls { ..well_set, supply: 15 }), well_set) is none
+}
+
+// The running chamber as it is at 2:05, if nothing has been touched.
+fn drying_chamber() -> Chamber {
+  var chamber = first_chamber(:running)
+  run_for(edit chamber, first_controls(:running), 5)
+  chamber
+}
+
+test "left alone, the felt is said to be losing alcohol from 2:05 until the trails fade at 2:10:30" {
+  controls = first_controls(:running)
+  var chamber = drying_chamber()
+  for _ in 0..5 * 60 + 30 {
+    expect Reading(chamber, controls).condition() == :sensitive
+    expect warning(chamber, controls) == :felt_drying
+    chamber.run_a_second(controls)
+  }
+
+  expect Reading(chamber, controls).condition() == :patchy
+}
+
+test "a felt that's wetted by turning the lid down isn't said to be losing alcohol" {
+  controls = Controls { lid: 20, plate: -36, supply: 1, volts: 160 }
+  var chamber = drying_chamber()
+  for second in 1..=3 * 60 {
+    chamber.run_a_second(controls)
+    if second >= 10 { expect warning(chamber, controls) != :felt_drying }
+  }
 }
