@@ -87,6 +87,7 @@ pub spec fn Chamber.follows(self, earlier: Chamber, controls: Controls) -> Bool 
     and has_neared(earlier.stray_ions, @stray_ions, ions_left_by(controls.volts))
     and has_neared(earlier.spray, @spray, if @is_dripping { thickest_haze } else { 0 })
     and @in_bottle == max(earlier.in_bottle - controls.supply * milliliter / 3600, 0)
+    and @in_felt == min(earlier.in_felt + earlier.in_bottle - @in_bottle - @evaporated, felt_size)
     and (not @is_dripping or @in_felt == felt_size)
     and @cooler.ice <= earlier.cooler.ice
     and @cooler.spare_blocks == earlier.cooler.spare_blocks

@@ -21,3 +21,16 @@ pub fn warning(chamber: Chamber, controls: Controls) -> Warning? {
   if 0 < chamber.in_bottle < milliliter / 2 { return :bottle_low }
   if chamber.in_felt < wet_enough * 4 / 5 and arriving < leaving { :felt_drying } else { none }
 }
+
+// A warning about the felt agrees with the way that it went in the last second. The one exception
+// is a second in which the bottle ran dry, since the felt's loss may begin just as that ends.
+pub proof fn warnings_agree_with_the_felt(earlier: Chamber, now: Chamber, controls: Controls) {
+  require now.follows(earlier, controls)
+  claim if warning(now, controls) == :felt_drying {
+    now.in_felt < earlier.in_felt or (earlier.in_bottle > 0 and now.in_bottle == 0)
+  }
+
+  claim if warning(now, controls) == :felt_filling {
+    now.in_felt > earlier.in_felt or now.in_felt == felt_size
+  }
+}
