@@ -104,7 +104,12 @@ Those forecasts are of where the air would settle if the felt stayed as wet as i
 - **Waiting works.** From thousands of settings, a test waits when it's told to, and expects no lasting fog, and trails in a chamber that had faded. It keeps the tray filled and stops the felt from overfilling, so a member who only waits may do worse.
 - **The advice brings the trails back.** From thousands of settings, a test does as the console says, and expects them within half an hour.
 - **The most useful cause is named.** At every lid and plate that work, one test lets the felt dry or the ice go, a second turns only the voltage, and each expects that to be named. A third checks that fog isn't foretold needlessly when the felt stays wet.
-- **The early warnings are true and timely.** Only a few cases are tested, and REVIEWS.md has two in which a warning is wrong.
+
+### The early warnings
+
+**The felt is never said to be losing alcohol while it's getting wetter,** nor to be filling up while it's getting drier. It's proved that each warning agrees with what the felt did in the second that has just been run. The exception is the second in which the bottle runs dry, since the loss may begin only as that ends. A change of supply is allowed for at once, even with the clock paused.
+
+That a warning comes at all, and in good time, is only tested, in a few cases.
 
 ### In a drill
 

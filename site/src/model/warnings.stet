@@ -15,11 +15,16 @@ pub table Warning | text: Str {
 
 pub fn warning(chamber: Chamber, controls: Controls) -> Warning? {
   arriving = drip(controls.supply, chamber.in_bottle)
-  leaving = settled_flow(chamber.plate, vapor_at_felt(chamber.lid, chamber.in_felt))
+
+  // The air takes minutes to settle, and until then the felt may go the other way. So it's warned
+  // of only if it's going one way now, and will go on doing so.
+  settled = settled_flow(chamber.plate, vapor_at_felt(chamber.lid, chamber.in_felt))
+  is_filling = arriving > chamber.evaporated and arriving > settled
+  is_drying = arriving < chamber.evaporated and arriving < settled
   if chamber.cooler.ice < 400 * gram { return :ice_low }
-  if chamber.in_felt > felt_size * 4 / 5 and arriving > leaving { return :felt_filling }
+  if chamber.in_felt > felt_size * 4 / 5 and is_filling { return :felt_filling }
   if 0 < chamber.in_bottle < milliliter / 2 { return :bottle_low }
-  if chamber.in_felt < wet_enough * 4 / 5 and arriving < leaving { :felt_drying } else { none }
+  if chamber.in_felt < wet_enough * 4 / 5 and is_drying { :felt_drying } else { none }
 }
 
 // A warning about the felt agrees with the way that it went in the last second. The one exception

@@ -66,3 +66,14 @@ test "a felt that's wetted by turning the lid down isn't said to be losing alcoh
     if second >= 10 { expect warning(chamber, controls) != :felt_drying }
   }
 }
+
+test "a felt that's drained by turning the lid up isn't said to be filling" {
+  var chamber = chamber_after(18, Controls { lid: 25, plate: -30, supply: 5, volts: 160 })
+  controls = Controls { ..well_set, supply: 5 }
+  expect warning(chamber, controls) == :felt_filling
+  run_for(edit chamber, controls, 1)
+  expect chamber.evaporated * 3600 > 5 * milliliter and chamber.in_felt > felt_size * 4 / 5
+  expect warning(chamber, controls) is none
+  run_for(edit chamber, controls, 3)
+  expect warning(chamber, controls) == :felt_filling
+}
