@@ -15,6 +15,19 @@ pub fn set_controls(tab: BrowserTab, lid: Int, plate: Int, supply: Int, volts: I
   tab.type("Clearing voltage", "{volts}")
 }
 
+// Begins afternoon 417 from room temperature, and makes these settings with the clock paused.
+pub fn open_warm(lid: Int, plate: Int, supply: Int, volts: Int) -> BrowserTab {
+  tab = open_paused()
+  tab.set_frame_rate(4)
+  tab.click("New afternoon")
+  tab.click("From room temperature")
+  tab.type("Afternoon number", "417")
+  tab.click("Begin")
+  tab.click("Pause")
+  set_controls(tab, lid, plate, supply, volts)
+  tab
+}
+
 // Begins a drill from room temperature, and makes these settings with the clock paused.
 pub fn open_warm_drill(number: Int, lid: Int, plate: Int, supply: Int, volts: Int) -> BrowserTab {
   tab = open_paused()

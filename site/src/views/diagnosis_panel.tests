@@ -1,20 +1,9 @@
 import test_tabs { BrowserTab, css, wait }
-import ../page_helpers { open_paused, run_on, set_controls, skip, skip_to_change, text_of }
+import ../page_helpers {
+  open_paused, open_warm, run_on, set_controls, skip, skip_to_change, text_of,
+}
 
 with test_tabs
-
-// Begins afternoon 417 from room temperature, and makes these settings with the clock paused.
-fn open_warm(lid: Int, plate: Int, supply: Int, volts: Int) -> BrowserTab {
-  tab = open_paused()
-  tab.set_frame_rate(4)
-  tab.click("New afternoon")
-  tab.click("From room temperature")
-  tab.type("Afternoon number", "417")
-  tab.click("Begin")
-  tab.click("Pause")
-  set_controls(tab, lid, plate, supply, volts)
-  tab
-}
 
 // The condition, the advice, and any slider that's marked.
 fn advice_in(tab: BrowserTab) -> Text {

@@ -1,6 +1,7 @@
 import test_tabs { BrowserTab, css, open_tab, wait }
 import ../page_helpers {
-  open_drill, open_paused, open_warm_drill, run_on, skip, skip_to_change, text_of,
+  open_drill, open_paused, open_warm, open_warm_drill, run_on, set_controls, skip, skip_to_change,
+  text_of,
 }
 
 with test_tabs
@@ -71,6 +72,29 @@ test "a skip stops for a warning in time to act, and not for the ice that was ad
   expect skip_to_change(tab) == "3:59:54"
   expect skip_to_change(tab) == "4:00:00"
   expect text_of(tab, ".report h2") == "Sensitive for 100% of the afternoon"
+}
+
+// The time and the warning after three presses, or fewer if the ice is said to be low by then.
+fn skip_toward_low_ice(tab: BrowserTab) -> Text {
+  for _ in 0..3 {
+    _ = skip_to_change(tab)
+    if next_step(tab) == "The dry ice is getting low." { break }
+  }
+
+  text_of(tab, ".clock, .diagnosis strong")
+}
+
+test "a felt that has settled at a third wet doesn't keep stopping the skips" {
+  set_time_limit(120s)
+  running = open_paused()
+  set_controls(running, 40, -26, 5, 160)
+  skip(running, 35)
+  running.click("Add ice")
+  expect skip_toward_low_ice(running) == "3:19:12 pm | The dry ice is getting low."
+
+  warm = open_warm(46, -20, 8, 160)
+  skip(warm, 15)
+  expect skip_toward_low_ice(warm) == "2:50:56 pm | The dry ice is getting low."
 }
 
 test "a change may be only a second away" {
