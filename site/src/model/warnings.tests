@@ -1,3 +1,4 @@
+import ./cooler { Cooler, tray_size }
 import ./helpers { chamber_after, run_for, well_set }
 import ./reading { Reading }
 import ./starts { first_chamber, first_controls }
@@ -76,4 +77,30 @@ test "a felt that's drained by turning the lid up isn't said to be filling" {
   expect warning(chamber, controls) is none
   run_for(edit chamber, controls, 3)
   expect warning(chamber, controls) == :felt_filling
+}
+
+// The tray is kept filled, since a low one would hide the other warnings. A chamber is no longer
+// steady once its bottle is empty, or once a dripping felt has fogged it.
+test "in a settled chamber, no warning that has gone comes back, all over the controls' ranges" {
+  set_time_limit(120s)
+  controls = Controls {
+    lid: 5 * each(1..=10),
+    plate: -5 * each(1..=10),
+    supply: each(0, 1, 2, 3, 5, 8),
+    volts: 160,
+  }
+
+  var chamber = Chamber(felt_size * each(1, 3) / 4, Cooler(tray_size, 9))
+  run_for(edit chamber, controls, 15)
+  var shown: List<Warning?> = [warning(chamber, controls)]
+  for _ in 0..105 * 60 {
+    chamber.add_ice()
+    chamber.run_a_second(controls)
+    is_sprayed = chamber.spray > 0 and Reading(chamber, controls).condition() == :foggy
+    if chamber.in_bottle == 0 or is_sprayed { break }
+    now = warning(chamber, controls)
+    if now == shown[shown.size - 1] { continue }
+    expect now is none or not shown.has(now)
+    shown.push(now)
+  }
 }
