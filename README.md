@@ -109,6 +109,8 @@ Those forecasts are of where the air would settle if the felt stayed as wet as i
 
 **The felt is never said to be losing alcohol while it's getting wetter,** nor to be filling up while it's getting drier. It's proved that each warning agrees with what the felt did in the second that has just been run. The exception is the second in which the bottle runs dry, since the loss may begin only as that ends. A change of supply is allowed for at once, even with the clock paused.
 
+**No warning flickers in a steady chamber.** That's only tested, on 1,200 afternoons in which no control is turned. A felt's loss has to be more than 0.1 mL/h before it's warned of, and then counts until it stops.
+
 That a warning comes at all, and in good time, is only tested, in a few cases.
 
 ### In a drill

@@ -17,6 +17,9 @@ pub const gentle_volts = 200
 pub type Haze = Int where 0 <= it <= clean_fog_point - condensing_point
 pub const thickest_haze: Haze = clean_fog_point - condensing_point
 
+// This is a tenth of a milliliter an hour. Rounding moves a steady felt's loss by a third of that.
+const clear_loss = milliliter / 10 / 3600
+
 pub type Chamber {
   pub readonly air: Air,
   pub readonly plate: Temperature,
@@ -27,9 +30,10 @@ pub type Chamber {
   pub readonly on_plate: Int,
   pub readonly stray_ions: Haze,
   pub readonly spray: Haze,
-  // These two are about the last second.
+  // These three are about the last second.
   pub readonly evaporated: Int = 0,
   pub readonly is_dripping: Bool = false,
+  was_drying: Bool = false,
 }
   // Every drop of alcohol is in the bottle, the felt or the air, or lies on the plate.
   claim @in_bottle + @in_felt + @air.vapor.sum() + @on_plate == bottle_size
@@ -121,6 +125,14 @@ fn Chamber.move_alcohol(edit self, controls: Controls) {
   @on_plate += exchange.condensed + overflow + @air.rain(fog_point)
   @evaporated = exchange.evaporated
   @is_dripping = overflow > 0
+  @was_drying = @is_drying(dripped)
+}
+
+// Whether the felt is losing alcohol, with this much dripping in each second. Any one threshold
+// would be crossed over and over by rounding, so a loss has to be clear before it counts, and then
+// counts until it stops.
+pub fn Chamber.is_drying(self, arriving: Size) -> Bool {
+  @evaporated - arriving > if @was_drying { 0 } else { clear_loss }
 }
 
 // Closes one part in `seconds` of the gap, rounding up so that the goal is reached in the end.

@@ -4,7 +4,7 @@ import ./alcohol { milliliter }
 import ./chamber { Chamber }
 import ./controls { Controls }
 import ./cooler { gram }
-import ./felt { drip, felt_size, vapor_at_felt, wet_enough }
+import ./felt { bottle_size, drip, felt_size, vapor_at_felt, wet_enough }
 
 pub table Warning | text: Str {
   ice_low         | "The dry ice is getting low."
@@ -14,13 +14,14 @@ pub table Warning | text: Str {
 }
 
 pub fn warning(chamber: Chamber, controls: Controls) -> Warning? {
-  arriving = drip(controls.supply, chamber.in_bottle)
+  // The bottle's last drip is a short one, but that's no reason to change the warning for a second.
+  arriving = if chamber.in_bottle > 0 { drip(controls.supply, bottle_size) } else { 0 }
 
   // The air takes minutes to settle, and until then the felt may go the other way. So it's warned
   // of only if it's going one way now, and will go on doing so.
   settled = settled_flow(chamber.plate, vapor_at_felt(chamber.lid, chamber.in_felt))
   is_filling = arriving > chamber.evaporated and arriving > settled
-  is_drying = arriving < chamber.evaporated and arriving < settled
+  is_drying = chamber.is_drying(arriving) and arriving < settled
   if chamber.cooler.ice < 400 * gram { return :ice_low }
   if chamber.in_felt > felt_size * 4 / 5 and is_filling { return :felt_filling }
   if 0 < chamber.in_bottle < milliliter / 2 { return :bottle_low }

@@ -79,6 +79,17 @@ test "a felt that's drained by turning the lid up isn't said to be filling" {
   expect warning(chamber, controls) == :felt_filling
 }
 
+test "a felt that's filling is warned of until the bottle's very last drop" {
+  controls = Controls { lid: 40, plate: -15, supply: 8, volts: 160 }
+  var chamber = Chamber(felt_size / 4, Cooler(tray_size, 9))
+  while chamber.in_bottle > drip(controls.supply, bottle_size) {
+    chamber.add_ice()
+    chamber.run_a_second(controls)
+  }
+
+  expect chamber.in_bottle > 0 and warning(chamber, controls) == :felt_filling
+}
+
 // The tray is kept filled, since a low one would hide the other warnings. A chamber is no longer
 // steady once its bottle is empty, or once a dripping felt has fogged it.
 test "in a settled chamber, no warning that has gone comes back, all over the controls' ranges" {
