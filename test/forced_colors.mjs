@@ -10,6 +10,7 @@ import { extname, join } from "node:path";
 
 // WCAG asks for this much contrast in a control or a picture.
 const plainToSee = 3;
+const themes = ["light", "dark"];
 
 const types = { ".html": "text/html", ".js": "text/javascript", ".css": "text/css" };
 const server = createServer((request, response) => {
@@ -76,23 +77,25 @@ const setVoltage = (volts) => inPage((volts) => {
 
 const addStyle = (css) => inPage((css) => {
   const sheet = new CSSStyleSheet();
-  sheet.replaceSync(css);
+  sheet.replaceSync(`*, ::before { transition: none !important; animation: none !important } ${css}`);
   document.adoptedStyleSheets = [sheet];
 }, css);
 
 // With reduced motion the clock starts paused, and nothing moves between two pictures.
+const setTheme = (theme) => send("Emulation.setEmulatedMedia", {
+  features: [
+    { name: "forced-colors", value: theme === "none" ? "none" : "active" },
+    { name: "prefers-color-scheme", value: theme === "light" ? "light" : "dark" },
+    { name: "prefers-reduced-motion", value: "reduce" },
+  ],
+});
+
 async function open(theme, address) {
   sessionId = undefined;
   const { targetId } = await send("Target.createTarget", { url: "about:blank" });
   ({ sessionId } = await send("Target.attachToTarget", { targetId, flatten: true }));
   await send("Emulation.setDeviceMetricsOverride", { width: 1280, height: 1800, deviceScaleFactor: 1, mobile: false });
-  await send("Emulation.setEmulatedMedia", {
-    features: [
-      { name: "forced-colors", value: "active" },
-      { name: "prefers-color-scheme", value: theme },
-      { name: "prefers-reduced-motion", value: "reduce" },
-    ],
-  });
+  await setTheme(theme);
   await send("Page.navigate", { url: origin + address });
 }
 
@@ -166,8 +169,52 @@ async function checkTheConsole(theme) {
   }
 }
 
+// Finds one of each kind of mark: a shape or a word in a drawing, an empty element or a ::before.
+// The theme itself redraws other words, icons, checkboxes and disabled controls.
+const findMarks = () => inPage(() => {
+  const name = (element) => [element.localName, ...element.classList].join(".");
+  const elements = (document.querySelector("dialog") ?? document.body).querySelectorAll("*");
+  const marks = new Map();
+  for (const element of elements) {
+    const { width, height } = element.getBoundingClientRect();
+    if (width + height === 0 || element.closest(".glyph, [type=checkbox], :disabled")) continue;
+    const kind = `${name(element.parentElement)} > ${name(element)}`;
+    const selector = `[data-mark="${(element.dataset.mark ??= crypto.randomUUID())}"]`;
+    if (!element.hasChildNodes() || element.localName === "text") marks.set(kind, [selector, ""]);
+    if (getComputedStyle(element, "::before").content === '""') marks.set(`${kind}::before`, [selector, "::before"]);
+  }
+  return [...marks];
+});
+
+// Each mark is plain to see in a contrast theme, or else about as plain as it is without one.
+const checkedKinds = new Set();
+async function checkNewMarks() {
+  const marks = (await findMarks()).filter(([kind]) => !checkedKinds.has(kind));
+  const least = new Map();
+  await addStyle("");
+  await setTheme("none");
+  for (const [kind, mark] of marks) {
+    least.set(kind, Math.min(plainToSee, 0.9 * (await contrastOf(...mark))));
+    checkedKinds.add(kind);
+  }
+
+  for (const theme of themes) {
+    await setTheme(theme);
+    for (const [kind, mark] of marks) expectContrast(`${theme}: ${kind}`, await contrastOf(...mark), least.get(kind));
+  }
+}
+
 try {
-  for (const theme of ["light", "dark"]) await checkTheConsole(theme);
+  for (const theme of themes) await checkTheConsole(theme);
+
+  await open("none", "/?afternoon=417&drill=1");
+  await click("Skip 5 min");
+  await checkNewMarks();
+  await setVoltage(0);
+  for (let skips = 1; skips < 24; skips++) await click("Skip 5 min");
+  await checkNewMarks();
+  await click("Look back");
+  await checkNewMarks();
 } finally {
   sessionId = undefined;
   send("Browser.close");
