@@ -6,6 +6,7 @@ It's a web page with no server, written in Stet. Stet's pages are experimental, 
 
     stet run --watch    # serves it at http://127.0.0.1:8080
     stet test           # runs the tests, which need Node 22.15 or later, and Chromium
+    stet test --scripts # also looks at the built page in both contrast themes
     stet prove          # proves the claims
     stet release        # writes the site to site/dist
 
@@ -17,6 +18,7 @@ The chamber is yours from two o'clock until four. It's working when you arrive, 
 - Run the clock at 1×, 10× or 60×, or skip five minutes. Pausing holds the trails still, to be looked at from the side or from above.
 - **Skip to next change** runs on to the first second at which the console no longer says what it did at the press: another of Sensitive, Patchy, Blank and Foggy, another cause, or an early warning that has come, gone or become another. If nothing changes, it stops at four. It leaves the clock paused, at the speed that you chose, with the last few seconds' trails in the picture.
 - Point at a bar in **Vapor by layer**, or Tab to the chart and use the arrows, to read that layer's temperature and vapor.
+- In a light or a dark contrast theme, the words and controls take the theme's colors. The chamber and the charts keep their own, on a dark ground.
 - At four, a report sets your estimate beside the true rate. The browser keeps your last 20 results. An unfinished afternoon isn't kept, so the browser asks before you leave one.
 - **New afternoon** also offers a chamber at room temperature, and one that's been left in a fog. Afternoons with the same number get the same particles, so a link such as `?afternoon=417` lets friends compare. It offers a **Drill** too, in which you find the trouble yourself.
 

@@ -1,6 +1,7 @@
 #!/usr/bin/env node
 // Looks at the built page in a light and a dark contrast theme. A page test can't force colors, or
 // see what's on the screen outside a canvas, so this drives Chromium itself.
+import assert from "node:assert";
 import { spawn } from "node:child_process";
 import { once } from "node:events";
 import { mkdtempSync, readFileSync, rmSync } from "node:fs";
@@ -166,6 +167,14 @@ async function checkTheConsole(theme) {
     [".key-fog", "::before"],
   ]) {
     expectContrast(`${theme}: ${selector}${part ?? ""}`, await contrastOf(selector, part), plainToSee);
+  }
+
+  for (const state of ["ready", "fog"]) {
+    const [key, chart] = await inPage((state) => [
+      getComputedStyle(document.querySelector(`.key-${state}`), "::before").backgroundColor,
+      getComputedStyle(document.querySelector(`.heights .${state}`)).fill,
+    ], state);
+    assert.equal(key, chart, `${theme}: the key's color for ${state} isn't the chart's`);
   }
 }
 

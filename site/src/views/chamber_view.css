@@ -19,3 +19,9 @@ canvas { position: absolute; inset: 0; width: 100%; height: 100%; }
 }
 
 label { font-size: 0.8rem; color: var(--muted-foreground); }
+
+/* A contrast theme replaces the background, but not the pale trails that are painted on it. */
+@media (forced-colors: active) {
+  .options { padding-bottom: 0.6rem; }
+  canvas { forced-color-adjust: none; background: var(--room); }
+}

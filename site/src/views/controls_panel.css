@@ -72,3 +72,11 @@ input::-moz-range-thumb { border: 3px solid var(--panel); border-radius: 50%; ba
   .gauge { grid-template-columns: auto 1fr auto; }
   .ice { flex-wrap: wrap; gap: 0.2rem 0.6rem; }
 }
+
+/* A contrast theme drops shadows, and any background that isn't one of its own colors. */
+@media (forced-colors: active) {
+  .knob { --track: CanvasText; }
+  .advised { outline: 2px solid Highlight; }
+  .bar { height: 8px; border: 1px solid; }
+  .bar span { border-radius: 0; background: CanvasText; opacity: 1; }
+}

@@ -26,3 +26,8 @@ text { font-size: 10px; fill: var(--muted-foreground); }
 .limit line { stroke: currentColor; stroke-dasharray: 3 3; }
 .limit text { fill: currentColor; translate: 2px; }
 .first text { text-anchor: end; translate: -2px; }
+
+/* A contrast theme leaves a drawing's colors alone, so it needs the dark that they were chosen for. */
+@media (forced-colors: active) {
+  svg { padding: 0.25rem; border-radius: 3px; background: var(--room); }
+}

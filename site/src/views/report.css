@@ -16,3 +16,7 @@ li { display: grid; grid-template-columns: 1fr auto; gap: 0.15rem 1rem; margin: 
 .share { grid-column: 1 / -1; min-width: 2px; height: 4px; border-radius: 2px; background: var(--look); }
 
 footer { display: flex; flex-wrap: wrap; justify-content: end; gap: 0.5rem; }
+
+@media (forced-colors: active) {
+  .share { background: CanvasText; }
+}

@@ -51,3 +51,8 @@ svg * { vector-effect: non-scaling-stroke; }
 .uncorrected { fill: none; stroke: var(--faded); stroke-width: 1.5; stroke-dasharray: 5 4; }
 .truth { stroke: white; stroke-width: 1.5; stroke-dasharray: 2 4; }
 .now { stroke: rgb(255 255 255 / 0.6); }
+
+/* The charts keep their colors in a contrast theme, so the key has to as well. */
+@media (forced-colors: active) {
+  .key-ready::before, .key-fog::before { forced-color-adjust: none; outline: 2px solid CanvasText; }
+}
