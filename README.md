@@ -18,7 +18,7 @@ The chamber is yours from two o'clock until four. It's working when you arrive, 
 - Run the clock at 1×, 10× or 60×, or skip five minutes. Pausing holds the trails still, to be looked at from the side or from above.
 - **Skip to next change** runs on to the first second at which the console no longer says what it did at the press: another of Sensitive, Patchy, Blank and Foggy, another cause, or an early warning that has come, gone or become another. If nothing changes, it stops at four. It leaves the clock paused, at the speed that you chose, with the last few seconds' trails in the picture.
 - Point at a bar in **Vapor by layer**, or Tab to the chart and use the arrows, to read that layer's temperature and vapor.
-- In a light or a dark contrast theme, the words and controls take the theme's colors. The chamber and the charts keep their own, on a dark ground.
+- In a light or a dark contrast theme, the words and controls take the theme's colors. The chamber and the charts keep their own, on a dark ground. That's been tried only with Chromium's emulation.
 - At four, a report sets your estimate beside the true rate. The browser keeps your last 20 results. An unfinished afternoon isn't kept, so the browser asks before you leave one.
 - **New afternoon** also offers a chamber at room temperature, and one that's been left in a fog. Afternoons with the same number get the same particles, so a link such as `?afternoon=417` lets friends compare. It offers a **Drill** too, in which you find the trouble yourself.
 
@@ -46,14 +46,20 @@ Check **Drill** under New afternoon, with any start, or follow a link such as `?
 - From 120 to 200 V the voltage is never blamed, and a close call goes against the lid or the plate. At 34 °C, −32 °C and 5 mL/h, 120 V fogs the chamber with "The lid is too hot", though 160 V keeps it clear. Settings that are within 0.12 times saturation of a limit, as these are, are also blamed for the half minute that the chamber takes to recover once the voltage is put right.
 - An unfinished afternoon doesn't survive a reload. The browser only asks before leaving, and a phone may not.
 - A felt that's about to overfill isn't foreseen. From room temperature at 30 °C, −30 °C, 15 mL/h and 160 V, the advice is to wait until the felt drips at 2:03:31, and no trail forms until the bottle is empty, at 2:41. A fog can be called clearing just before that too.
-- "Fog is coming" doesn't allow for a felt that dries first. At 40 °C, −30 °C, 0 mL/h and 160 V it's said for three minutes, and trails come in its place.
-- A passing fog has no words of its own. Turning the lid and the plate well down together chills the vapor that's in the air, and that fog is called clearing from the moment it forms.
+- "Fog is coming" doesn't allow for a felt that dries first. At 40 °C, −30 °C, 0 mL/h and 160 V it's said for three minutes, and trails come in its place. It can also be said of a dripping felt whose fog never comes, as from 2:06 to 2:54 at 10 °C, −36 °C, 5 mL/h and 160 V, from room temperature.
+- A passing fog has no words of its own. Turning the lid and the plate well down together chills the vapor that's in the air, and that fog is called clearing from the moment it forms, unless a low voltage is blamed for it.
+- Once the bottle is empty, no control is marked for a dry felt. The console says that a cooler lid uses less, though it's a colder plate that may bring trails back for a while.
+- A drying felt isn't always warned of, since it has to be under 40% wet first. At 24 °C, −30 °C, 2 mL/h and 160 V, a running chamber fades at 2:18:45 with no warning, and "Skip to next change" runs straight there.
+- A cause can flicker in a steady chamber whose forecast lies right on a limit, with a logbook row and a stop of "Skip to next change" each time. It's rare. Already running at 44 °C, −32 °C, 6 mL/h and 100 V, with ice added at 2:30 and 3:05, a fog goes between the voltage and the lid about a hundred times from 3:07:48.
+- A drill puts lost time down to the oldest standing mishap alone, even if the chamber would have lost it anyway.
+- A drill offers "Skip to next change" with no warning, though one press can run past every mishap to four, and the score is then kept.
+- A link carries the number and the drill, but not the start, so it always opens "Already running". A page that's opened with no number doesn't put its own in the address.
 
 ## What the brief left open
 
 - **Concentrated enough** is four times saturation. A field above 200 V raises that. From 8.5 times the vapor is fog, and stray ions or a dripping felt bring that down.
 - **Sensitive** means that every layer in the lamp's beam, from 1 to 3 cm, can hold a trail. Every particle crosses the beam. A patchy chamber still shows some trails, but it misses an unknown share, so neither its time nor its trails are counted.
-- **Fog is coming** is what a blank or patchy chamber is told when waiting would end in fog, along with the control to turn. That time is logged as faded. The console judges by where the air is heading now, with the felt as wet as it is or is going to get, and within 0.12 times saturation of the fog limit it warns to be safe. It doesn't foresee trouble that comes only later, from a felt that overfills or ice that runs low, though it does name a felt that's dripping already. Nor does it foresee a passing fog that clears by itself, or that a felt may dry before its fog can form.
+- **Fog is coming** is what a blank or patchy chamber is told when waiting would end in fog, along with the control to turn. That time is logged as faded. While a high voltage is sweeping trails away, that's named first, unless the air would fog with the felt just as it is. The console judges by where the air is heading now, with the felt as wet as it is or is going to get, and within 0.12 times saturation of the fog limit it warns to be safe. It doesn't foresee trouble that comes only later, from a felt that overfills or ice that runs low, though it does name a felt that's dripping already. Nor does it foresee a passing fog that clears by itself, or that a felt may dry before its fog can form.
 - **The fog is clearing** is said only when that same forecast has no fog in it. Otherwise the cause is named.
 - **The felt is drying too fast** is said in place of advice to wait, when ten more minutes would leave the felt too dry for trails. This errs toward asking for alcohol, so trails may come for a while anyway. A bottle that runs out isn't foreseen, and with an empty one the advice is still to wait.
 - The model is for practice. It has one dimension and no drafts, and its numbers are plausible but not measured. Trails stay on the screen for longer than the clock would allow, so that they can be seen at speed.
