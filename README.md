@@ -42,7 +42,7 @@ Check **Drill** under New afternoon, with any start, or follow a link such as `?
 
 ## Limits
 
-- **A close call goes against the voltage, unless that's from 120 to 200 V.** Below 120 V, it's blamed for any fog that's heading for less than 8.5 times saturation, which clean air could hold. Above 200 V, it's blamed if the beam holds 4 times saturation, or is heading for 3.88 or more. A dripping felt still comes first, and so does a fog that's coming in spite of a high voltage.
+- **A close call goes against the voltage, unless that's from 120 to 200 V.** Below 120 V, it's blamed for any fog that clean air wouldn't have, which is up to 8.5 times saturation. Above 200 V, it's blamed if the beam holds 4 times saturation already, or is heading for at least 3.88 and waiting won't do. So another cause may be named once it's put right. A fog is still put down to a dripping felt first, and one that's coming in spite of a high voltage is still foretold.
 - From 120 to 200 V the voltage is never blamed, and a close call goes against the lid or the plate. At 34 °C, −32 °C and 5 mL/h, 120 V fogs the chamber with "The lid is too hot", though 160 V keeps it clear. Settings that are within 0.12 times saturation of a limit, as these are, are also blamed for the half minute that the chamber takes to recover once the voltage is put right.
 - An unfinished afternoon doesn't survive a reload. The browser only asks before leaving, and a phone may not.
 - A felt that's about to overfill isn't foreseen. From room temperature at 30 °C, −30 °C, 15 mL/h and 160 V, the advice is to wait until the felt drips at 2:03:31, and no trail forms until the bottle is empty, at 2:41. A fog can be called clearing just before that too.
@@ -115,7 +115,7 @@ Those forecasts are of where the air would settle if the felt stayed as wet as i
 
 ### The early warnings
 
-**The felt is never said to be losing alcohol while it's getting wetter,** nor to be filling up while it's getting drier. It's proved that each warning agrees with what the felt did in the second that has just been run. The exception is the second in which the bottle runs dry, since the loss may begin only as that ends. A change of supply is allowed for at once, even with the clock paused.
+**The felt is never said to be losing alcohol while it's getting wetter,** nor to be filling up while it's getting drier. It's proved that both warnings agree with what the felt did in the second that has just been run, unless the drip has changed since. When the supply is turned or the bottle runs dry, they go by the new drip at once, which is only tested.
 
 **No warning flickers in a steady chamber.** That's only tested, on 1,200 afternoons in which no control is turned. A felt's loss has to be more than 0.1 mL/h before it's warned of, and then counts until it stops.
 
