@@ -121,6 +121,47 @@ test "the plate is blamed when it's at fault" {
   expect blame_in(warm) == "Patchy | The plate is too warm | Cold plate | Turn down"
 }
 
+test "at 120 V a close call goes against the lid, and at 100 V against the voltage" {
+  tab = open_paused()
+  set_controls(tab, 34, -32, 5, 160)
+  skip(tab, 15)
+  tab.type("Clearing voltage", "120")
+  expect skip_to_change(tab) == "2:19:19"
+  expect blame_in(tab) == "Foggy | The lid is too hot | Warm lid | Turn down"
+  tab.type("Clearing voltage", "100")
+  expect blame_in(tab) == "Foggy | The voltage is too low | Clearing voltage | Turn up"
+  tab.type("Clearing voltage", "160")
+  expect skip_to_change(tab) == "2:19:20" and text_of(tab, ".condition") == "Sensitive"
+}
+
+test "once the alcohol has run out, no control is marked" {
+  set_time_limit(120s)
+  tab = open_paused()
+  tab.type("Alcohol supply", "15")
+  skip(tab, 35)
+  tab.click("Add ice")
+  for time in ["2:40:21", "2:40:41", "2:59:05", "3:06:06"] { expect skip_to_change(tab) == time }
+  expect text_of(tab, ".condition, .diagnosis h2") == "Patchy | The alcohol has run out"
+  expect tab.count(css(".advised, .advice, .ice .primary")) == 0
+}
+
+test "once the last of the ice runs low, no control is marked, and no block can be added" {
+  set_time_limit(120s)
+  tab = open_paused()
+  set_controls(tab, 24, -38, 3, 160)
+  for _ in 0..2 {
+    skip(tab, 35)
+    tab.click("Add ice")
+  }
+
+  skip(tab, 45)
+  expect text_of(tab, ".condition, .diagnosis strong") == "Sensitive | The dry ice is getting low."
+  expect skip_to_change(tab) == "3:56:51"
+  expect text_of(tab, ".condition, .diagnosis h2") == "Patchy | Too little dry ice is left"
+  expect tab.count(css(".advised, .advice, .ice .primary")) == 0
+  expect tab.is_disabled("Add ice") and text_of(tab, ".ice small") == "None left"
+}
+
 test "a soaking felt isn't waited for with no voltage" {
   tab = open_paused()
   skip(tab, 20)

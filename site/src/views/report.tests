@@ -73,3 +73,37 @@ test "a range that misses the true rate says so" {
   expect verdict(estimate, 320).contains("inside") and verdict(estimate, 330).contains("outside")
   expect verdict(estimate, 270).contains("outside")
 }
+
+test "an afternoon that loses no time is told so, and is kept once though another is called off" {
+  set_time_limit(120s)
+  tab = open_paused()
+  tab.type("Alcohol supply", "4")
+  for minutes in [35, 45] {
+    skip(tab, minutes)
+    tab.click("Add ice")
+  }
+
+  skip(tab, 40)
+  expect text_of(tab, ".report hgroup p") == "You counted 5,317 of the 5,317 particles that passed."
+  expect text_of(tab, ".report .yours dd, .report .uncorrected dd")
+    == "44.3 a minute | 44.3 a minute"
+  expect tab.is_visible("Not a second was lost. You’re ready for the real one.")
+
+  tab.click("Another afternoon")
+  expect text_of(tab, "dialog h2") == "New afternoon"
+  tab.click("Cancel")
+  expect text_of(tab, ".clock") == "4:00:00 pm" and tab.count(css("dialog")) == 0
+  expect tab.is_enabled("Report")
+  expect text_of(tab, ".notebook td")
+    == "1 | 417 | Already running | 5,317 | 100% | 44.3 a minute | —"
+}
+
+test "afternoon 22, left alone, is one whose likely range misses the true rate" {
+  set_time_limit(120s)
+  tab = open_paused("/?afternoon=22")
+  skip(tab, 120)
+  expect text_of(tab, ".report hgroup p") == "You counted 557 of the 5,894 particles that passed."
+  expect text_of(tab, ".report dd") == "53.1 a minute | 48.0 a minute | 4.6 a minute"
+  expect text_of(tab, ".report .verdict")
+    == "The true rate is outside your likely range of 48.8 to 57.8. Chance does that about one time in 20."
+}

@@ -75,3 +75,21 @@ test "a link opens a drill, and the next afternoon is one too unless that's unch
   expect text_of(tab, ".diagnosis h2") == "Every particle leaves a trail"
   expect tab.count(css(".logbook th", text: "Diagnosis")) == 1
 }
+
+test "a link carries the number and the drill, but not the start" {
+  tab = open_paused()
+  tab.click("New afternoon")
+  tab.click("Left in a fog")
+  tab.click("Drill")
+  tab.type("Afternoon number", "12")
+  tab.click("Begin")
+  expect tab.address() == "/?afternoon=12&drill=1" and text_of(tab, ".diagnosis") == "Foggy"
+
+  linked = open_paused(tab.address())
+  expect text_of(linked, "h1 .badge, .diagnosis") == "Drill | Sensitive"
+  expect text_of(linked, ".setting") == "30 °C | −30 °C | 1 mL/h | 160 V"
+
+  ordinary = open_paused("/?afternoon=12&drill=0")
+  expect ordinary.count(css("h1 .badge, .drill")) == 0
+  expect text_of(ordinary, ".diagnosis h2") == "Every particle leaves a trail"
+}

@@ -74,6 +74,26 @@ test "a skip stops for a warning in time to act, and not for the ice that was ad
   expect text_of(tab, ".report h2") == "Sensitive for 100% of the afternoon"
 }
 
+test "a skip stops when one warning takes another's place" {
+  set_time_limit(120s)
+  tab = open_paused()
+  tab.type("Alcohol supply", "6")
+  expect skip_to_change(tab) == "2:25:03"
+  expect next_step(tab) == "The felt is filling up, and will drip."
+  expect skip_to_change(tab) == "2:36:34"
+  expect next_step(tab) == "The dry ice is getting low."
+  expect skip_to_change(tab) == "2:38:02"
+  expect verdict(tab) == "Foggy | The felt is dripping"
+}
+
+test "a skip runs straight to a fade that comes with no warning" {
+  tab = open_paused()
+  set_controls(tab, 24, -30, 2, 160)
+  expect next_step(tab) == ""
+  expect skip_to_change(tab) == "2:18:45"
+  expect verdict(tab) == "Patchy | The felt is too dry"
+}
+
 // The time and the warning after three presses, or fewer if the ice is said to be low by then.
 fn skip_toward_low_ice(tab: BrowserTab) -> Text {
   for _ in 0..3 {
