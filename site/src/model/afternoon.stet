@@ -3,12 +3,13 @@
 import ./causes { Cause }
 import ./chamber { Chamber }
 import ./controls { Controls, Knob }
-import ./diagnosis { diagnose, is_sound }
+import ./diagnosis { diagnose }
 import ./drill { Drill, Marks }
 import ./findings { Look, look_of }
 import ./logbook { Entry, Logbook, Loss, can_cause, shows_only_looks }
 import ./mishaps { Mishap, MishapKind }
 import ./particles { AfternoonNumber, Particle, arrivals }
+import ./promises { is_sound }
 import ./reading { Band, Condition, Reading }
 import ./starts { Start, first_chamber, first_controls }
 import ./tally { Estimate, Tally }

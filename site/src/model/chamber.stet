@@ -10,6 +10,9 @@ import ./felt { InFelt, bottle_size, drip, felt_size, vapor_at_felt }
 pub const condensing_point = 400
 pub const clean_fog_point = 850
 
+// From this voltage up, a stronger field does little to clear the air.
+pub const ample_volts = 120
+
 // A field stronger than this sweeps a trail's ions away before thin vapor can condense on them.
 pub const gentle_volts = 200
 
