@@ -2,6 +2,7 @@ import ./cooler { Cooler, block, gram }
 import ./felt { felt_size }
 import ./helpers { chamber_after, fresh_chamber, run_for, well_set }
 import ./reading { Reading }
+import ./space { beam_end, beam_start }
 import ./starts { first_chamber, first_controls }
 
 fn finding_in(chamber: Chamber, controls: Controls) -> Finding {
@@ -176,7 +177,7 @@ test "a dry felt brings fog only if the drip will make it wet enough to" {
 test "a lid that's turned down wets the felt from the air, and that fog is foreseen too" {
   chamber = chamber_after(3, Controls { lid: 38, plate: -5, supply: 0, volts: 160 })
   controls = Controls { lid: 10, plate: -46, supply: 0, volts: 40 }
-  expect Outlook(chamber, controls).is_clear() and waiting_ends_in_fog(chamber, controls)
+  expect Outlook(chamber, controls).beam().is_clear() and waiting_ends_in_fog(chamber, controls)
   expect not waiting_ends_in_fog(chamber, Controls { ..controls, volts: 160 })
   expect finding_in(chamber, controls) == :weak_field_ahead
 }
@@ -194,7 +195,7 @@ test "a fog that will clear by itself doesn't make the settings wrong" {
 test "a fog isn't said to be clearing when the felt is getting wet enough to keep it" {
   chamber = chamber_after(20, Controls { lid: 44, plate: -40, supply: 4, volts: 160 })
   controls = Controls { lid: 12, plate: -45, supply: 2, volts: 160 }
-  expect Outlook(chamber, controls).is_clear() and waiting_ends_in_fog(chamber, controls)
+  expect Outlook(chamber, controls).beam().is_clear() and waiting_ends_in_fog(chamber, controls)
   expect finding_in(chamber, controls) == :cold_plate
 }
 
