@@ -77,6 +77,11 @@ pub fn Chamber.plate_goal(self, controls: Controls) -> Temperature {
   max(controls.plate * degree, @cooler.reach())
 }
 
+// Whether there's too little ice to hold the plate at its setting.
+pub fn Chamber.is_short_of_ice(self, controls: Controls) -> Bool {
+  @cooler.reach() > controls.plate * degree
+}
+
 pub spec fn Chamber.with_ice_added(self) -> Chamber {
   Chamber { ..self, cooler: @cooler.with_block_added() }
 }

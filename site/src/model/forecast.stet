@@ -32,6 +32,19 @@ internal fn Outlook.beam(self) -> Beam { Beam(@air(), @volts) }
 // What evaporates from the felt in a second.
 internal fn Outlook.flow(self) -> Int { settled_flow(@plate, vapor_at_felt(@lid, @in_felt)) }
 
+// Each of these three puts one thing right, and changes nothing if it's right already.
+internal fn Outlook.with_wet_felt(self) -> Outlook {
+  Outlook { ..self, in_felt: max(@in_felt, wet_enough) }
+}
+
+internal fn Outlook.with_enough_ice(self, controls: Controls) -> Outlook {
+  Outlook { ..self, plate: controls.plate * degree }
+}
+
+internal fn Outlook.with_gentle_field(self) -> Outlook {
+  Outlook { ..self, volts: min(@volts, gentle_volts) }
+}
+
 // The felt takes vapor back from the air when the lid is turned down. It also soaks up the drip,
 // until it loses as much as it gets or has had the whole bottle.
 internal fn at_wettest(chamber: Chamber, controls: Controls) -> Outlook {
