@@ -1,5 +1,5 @@
-// The vapor in the lamp's beam, set against the limits that a voltage gives once the stray ions have
-// settled. The air may be the chamber's own, or a forecast's.
+// The vapor in the lamp's beam, set against the limits that a voltage gives once the stray ions
+// have settled. The air may be the chamber's own, or a forecast's.
 import ./air { Air }
 import ./chamber { ample_volts, clean_fog_point, condensing_point, ions_left_by, trail_point }
 import ./space { beam_end, beam_start }
@@ -35,7 +35,9 @@ internal fn Beam.would_fog(self) -> Bool { not @stays_below(@fog_point()) }
 
 // A weak field takes the blame for any fog that clean air wouldn't have. That's a little more than
 // the strongest field could clear, so a close call never goes against the lid or the plate.
-internal fn Beam.blames_ions(self) -> Bool { @volts < ample_volts and @stays_below(clean_fog_point) }
+internal fn Beam.blames_ions(self) -> Bool {
+  @volts < ample_volts and @stays_below(clean_fog_point)
+}
 
 fn Beam.fog_point(self) -> Int { clean_fog_point - ions_left_by(@volts) }
 

@@ -4,6 +4,7 @@ import ./alcohol { Temperature, degree, milliliter, room_temperature }
 import ./controls { Controls }
 import ./cooler { Cooler }
 import ./felt { InFelt, bottle_size, drip, felt_size, vapor_at_felt }
+import ./flicker_guard { FlickerGuard }
 
 // These are saturations, where 100 is just saturated. Vapor condenses on a particle's ions from
 // four times that, and in perfectly clean air it turns to fog at eight and a half times.
@@ -20,9 +21,6 @@ pub const gentle_volts = 200
 pub type Haze = Int where 0 <= it <= clean_fog_point - condensing_point
 pub const thickest_haze: Haze = clean_fog_point - condensing_point
 
-// This is a tenth of a milliliter an hour. Rounding moves a steady felt's loss by a third of that.
-const clear_loss = milliliter / 10 / 3600
-
 pub type Chamber {
   pub readonly air: Air,
   pub readonly plate: Temperature,
@@ -33,10 +31,12 @@ pub type Chamber {
   pub readonly on_plate: Int,
   pub readonly stray_ions: Haze,
   pub readonly spray: Haze,
-  // These three are about the last second.
+  // These two are about the last second.
   pub readonly evaporated: Int = 0,
   pub readonly is_dripping: Bool = false,
-  was_drying: Bool = false,
+  // No physics depends on this. It's for the warnings, and is kept here because it has to see every
+  // second that the chamber runs, even those before two o'clock.
+  pub readonly flicker_guard: FlickerGuard = FlickerGuard(),
 }
   // Every drop of alcohol is in the bottle, the felt or the air, or lies on the plate.
   claim @in_bottle + @in_felt + @air.vapor.sum() + @on_plate == bottle_size
@@ -133,14 +133,7 @@ fn Chamber.move_alcohol(edit self, controls: Controls) {
   @on_plate += exchange.condensed + overflow + @air.rain(fog_point)
   @evaporated = exchange.evaporated
   @is_dripping = overflow > 0
-  @was_drying = @is_drying(dripped)
-}
-
-// Whether the felt is losing alcohol, with this much dripping in each second. Any one threshold
-// would be crossed over and over by rounding, so a loss has to be clear before it counts, and then
-// counts until it stops.
-pub fn Chamber.is_drying(self, arriving: Size) -> Bool {
-  @evaporated - arriving > if @was_drying { 0 } else { clear_loss }
+  @flicker_guard.note_second(exchange.evaporated - dripped)
 }
 
 // Closes one part in `seconds` of the gap, rounding up so that the goal is reached in the end.

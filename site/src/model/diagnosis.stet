@@ -13,8 +13,8 @@ import ./controls { Controls, Knob }
 import ./felt { drip, vapor_at_felt, wet_enough }
 import ./findings { Finding }
 import ./forecast {
-  Outlook, at_wettest, dries_too_soon, mildest_settings_are_clear, soaks_in_time,
-  widest_settings_have_trails,
+  Outlook, at_wettest, mildest_settings_are_clear, soaks_in_time, widest_settings_have_trails,
+  will_felt_last,
 }
 import ./promises { is_fair, is_heading_for_fog, is_sound, is_worth_doing, owns_up_to_voltage }
 import ./reading { Condition }
@@ -58,7 +58,7 @@ fn is_sweeping_trails(chamber: Chamber, controls: Controls) -> Bool {
 // Waiting is the advice, unless the felt needs a faster drip and can have one.
 fn waiting_finding(chamber: Chamber, controls: Controls) -> Finding {
   can_drip_faster = chamber.in_bottle > 0 and controls.supply < Knob.supply.high
-  if can_drip_faster and dries_too_soon(chamber, controls) { return :drying_felt }
+  if can_drip_faster and not will_felt_last(chamber, controls) { return :felt_wont_last }
   if chamber.plate > chamber.plate_goal(controls) + 2 * degree { :cooling } else { :settling }
 }
 

@@ -309,7 +309,7 @@ test "when waiting is the advice, it brings a faded chamber's trails, and never 
 test "a felt that the air will drain, and the drip take half an hour to refill, isn't waited for" {
   controls = Controls { lid: 45, plate: -15, supply: 9, volts: 160 }
   expect not wait_and_see(fresh_chamber(), controls).has(:sensitive)
-  expect finding_in(fresh_chamber(), controls) == :drying_felt
+  expect finding_in(fresh_chamber(), controls) == :felt_wont_last
 }
 
 test "waiting works all over the controls' ranges, with any felt, in a fog or out of one" {

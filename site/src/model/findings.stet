@@ -23,7 +23,7 @@ pub table Finding  | look: Look | title: Str                              | reme
   settling         | :faded     | "The vapor is still spreading"          | :wait
   soaking          | :faded     | "The felt is soaking up alcohol"        | :wait
   dry_felt         | :faded     | "The felt is too dry"                   | :turn_up(:supply)
-  drying_felt      | :faded     | "The felt is drying too fast"           | :turn_up(:supply)
+  felt_wont_last   | :faded     | "The felt is drying too fast"           | :turn_up(:supply)
   empty_bottle     | :faded     | "The alcohol has run out"               | :nothing
   low_ice          | :faded     | "The tray needs more dry ice"           | :add_ice
   no_ice           | :faded     | "Too little dry ice is left"            | :nothing
@@ -48,7 +48,8 @@ pub fn Finding.explanation(self) -> Str {
     :settling => "The settings are good, and the layers need a little time to catch up."
     :soaking => "The drip is fast enough now. Ease it back once the felt is wet, or it will spill."
     :dry_felt => "It gives off too little vapor, and the drip is too slow to wet it again soon."
-    :drying_felt => "The drip can’t keep up, and the felt will run low before the air has settled."
+    :felt_wont_last =>
+      "The drip can’t keep up, and the felt will run low before the air has settled."
     :empty_bottle =>
       "The felt is drying, and there’s nothing left to wet it. A cooler lid uses less."
     :low_ice => "The plate has warmed above its setting, and warmer air can carry the vapor."

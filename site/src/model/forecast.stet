@@ -55,13 +55,13 @@ internal fn at_wettest(chamber: Chamber, controls: Controls) -> Outlook {
   Outlook { ..now, in_felt: max(rewetted, min(balanced, rewetted + chamber.in_bottle)) }
 }
 
-// Whether the felt will be too dry for trails by the time that the air has settled. Air that's
-// thinner than it's going to be takes what it lacks from the felt too.
-internal fn dries_too_soon(chamber: Chamber, controls: Controls) -> Bool {
+// Whether the felt will still give the trails that are forecast once the air has settled. Air
+// that's thinner than it's going to be takes what it lacks from the felt too.
+internal fn will_felt_last(chamber: Chamber, controls: Controls) -> Bool {
   now = Outlook(chamber, controls)
   shortfall = now.flow() - drip(controls.supply, chamber.in_bottle)
   lost = shortfall * settling_time + max(-chamber.air.owed_to_felt(now.air()), 0)
-  lost > 0 and not Outlook { ..now, in_felt: max(now.in_felt - lost, 0) }.beam().has_trails()
+  lost <= 0 or Outlook { ..now, in_felt: max(now.in_felt - lost, 0) }.beam().has_trails()
 }
 
 // Whether the drip will make the felt wet enough for trails, soon enough to be worth waiting for.

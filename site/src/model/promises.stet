@@ -30,7 +30,11 @@ internal spec fn is_sound(
 
 // When another voltage is all that's needed, the voltage is what's named. From 120 to 200 V it's in
 // good order, and a dripping felt or a coming fog is more than a voltage can mend.
-internal spec fn owns_up_to_voltage(finding: Finding, chamber: Chamber, controls: Controls) -> Bool {
+internal spec fn owns_up_to_voltage(
+  finding: Finding,
+  chamber: Chamber,
+  controls: Controls,
+) -> Bool {
   (air, settled) = (chamber.air, settled_air(chamber, controls))
   if finding.look == :foggy and controls.volts < 120 and not chamber.is_dripping {
     finding == :weak_field
@@ -63,7 +67,7 @@ internal spec fn is_worth_doing(finding: Finding, chamber: Chamber, controls: Co
     :add_ice => not is_plate_held and chamber.with_ice_added().cooler.ice > chamber.cooler.ice
     :turn_up(:supply) => controls.supply < 15
       and chamber.in_bottle > 0
-      and (chamber.in_felt < wet_enough or is_losing_alcohol(chamber, controls))
+      and (chamber.in_felt < wet_enough or is_heading_for_drier_felt(chamber, controls))
     :turn_down(:supply) => controls.supply > 0 and chamber.in_bottle > 0 and chamber.is_dripping
     :turn_up(:voltage) => controls.volts < 120
     :turn_down(:voltage) => controls.volts > 200
@@ -88,7 +92,7 @@ internal spec fn is_fair(finding: Finding, chamber: Chamber, controls: Controls)
   match finding {
     :cooling | :settling => is_heading_for_trails(chamber, controls)
     :dry_felt => chamber.in_felt < wet_enough and chamber.in_bottle > 0 and controls.supply < 15
-    :drying_felt => is_losing_alcohol(chamber, controls)
+    :felt_wont_last => is_heading_for_drier_felt(chamber, controls)
     :empty_bottle => chamber.in_felt < wet_enough and chamber.in_bottle == 0
     :dripping | :dripping_ahead => chamber.is_dripping and controls.supply > 0
     :low_ice => not is_plate_held and chamber.cooler.can_add_block()
@@ -103,7 +107,7 @@ internal spec fn is_fair(finding: Finding, chamber: Chamber, controls: Controls)
 }
 
 // The air has yet to take its fill from the felt, or will go on taking more than drips in.
-spec fn is_losing_alcohol(chamber: Chamber, controls: Controls) -> Bool {
+spec fn is_heading_for_drier_felt(chamber: Chamber, controls: Controls) -> Bool {
   vapor = vapor_at_felt(controls.lid * degree, chamber.in_felt)
   chamber.air.owed_to_felt(settled_air(chamber, controls)) < 0
     or drip(controls.supply, chamber.in_bottle) < settled_flow(chamber.plate_goal(controls), vapor)

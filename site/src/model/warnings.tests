@@ -17,7 +17,7 @@ fn warning_before_failure(controls: Controls) -> Warning? {
 }
 
 test "drying, dripping and warming each come with two minutes' warning" {
-  expect warning_before_failure(Controls { ..well_set, supply: 0 }) == :felt_drying
+  expect warning_before_failure(Controls { ..well_set, supply: 0 }) == :felt_emptying
   expect warning_before_failure(Controls { ..well_set, supply: 10 }) == :felt_filling
   expect warning_before_failure(well_set) == :ice_low
 }
@@ -28,9 +28,9 @@ test "the bottle's last drops are mentioned" {
 }
 
 test "a warning goes once it's heeded, and a chamber in good order has none" {
-  drying = chamber_after(20, Controls { ..well_set, supply: 1 })
-  expect warning(drying, Controls { ..well_set, supply: 1 }) == :felt_drying
-  expect warning(drying, well_set) is none
+  emptying = chamber_after(20, Controls { ..well_set, supply: 1 })
+  expect warning(emptying, Controls { ..well_set, supply: 1 }) == :felt_emptying
+  expect warning(emptying, well_set) is none
 
   filling = chamber_after(5, Controls { ..well_set, supply: 15 })
   expect warning(filling, Controls { ..well_set, supply: 15 }) == :felt_filling
@@ -41,7 +41,7 @@ test "a warning goes once it's heeded, and a chamber in good order has none" {
 }
 
 // The running chamber as it is at 2:05, if nothing has been touched.
-fn drying_chamber() -> Chamber {
+fn emptying_chamber() -> Chamber {
   var chamber = first_chamber(:running)
   run_for(edit chamber, first_controls(:running), 5)
   chamber
@@ -49,10 +49,10 @@ fn drying_chamber() -> Chamber {
 
 test "left alone, the felt is said to be losing alcohol from 2:05 until the trails fade at 2:10:30" {
   controls = first_controls(:running)
-  var chamber = drying_chamber()
+  var chamber = emptying_chamber()
   for _ in 0..5 * 60 + 30 {
     expect Reading(chamber, controls).condition() == :sensitive
-    expect warning(chamber, controls) == :felt_drying
+    expect warning(chamber, controls) == :felt_emptying
     chamber.run_a_second(controls)
   }
 
@@ -61,10 +61,10 @@ test "left alone, the felt is said to be losing alcohol from 2:05 until the trai
 
 test "a felt that's wetted by turning the lid down isn't said to be losing alcohol" {
   controls = Controls { lid: 20, plate: -36, supply: 1, volts: 160 }
-  var chamber = drying_chamber()
+  var chamber = emptying_chamber()
   for second in 1..=3 * 60 {
     chamber.run_a_second(controls)
-    if second >= 10 { expect warning(chamber, controls) != :felt_drying }
+    if second >= 10 { expect warning(chamber, controls) != :felt_emptying }
   }
 }
 
