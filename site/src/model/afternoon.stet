@@ -32,6 +32,10 @@ fn Sample.new(reading: Reading, tally: Tally) -> Sample {
   }
 }
 
+// The particles that passed in a second, and the chamber as they found it. That isn't always the
+// afternoon's reading afterward, since a mishap that strikes as the second ends changes the field.
+pub data Passage { particles: List<Particle>, reading: Reading }
+
 pub data Diagnosis { cause: Cause, warning: Warning? }
 pub data Status { condition: Condition, diagnosis: Diagnosis? }
 pub data Answer { second: Int, diagnosis: Diagnosis }
@@ -126,6 +130,8 @@ internal fn Afternoon.applied_controls(self) -> Controls {
   applied(@controls, @drill, @tally.seconds)
 }
 
+// This takes an afternoon's fields, so that `record_second` can call it while the records are half
+// written. No method can be called then, since each takes the type's claims as given.
 fn applied(controls: Controls, drill: Drill?, now: Int) -> Controls {
   drill?.hinder(controls, now) else controls
 }
@@ -136,9 +142,16 @@ pub fn Afternoon.reading(self) -> Reading {
   Reading(@chamber, @applied_controls())
 }
 
+// What the console names.
 fn Afternoon.cause_of(self, condition: Condition) -> Cause {
   if @oldest_mishap() is some(kind) { return :mishap(kind) }
   :finding(diagnose(@chamber, @controls, condition))
+}
+
+// The logbook accounts for lost time, so unlike the console it names no mishap in a sensitive
+// second.
+fn Afternoon.cause_to_log(self, condition: Condition) -> Cause {
+  if condition == :sensitive { :finding(:working) } else { @cause_of(condition) }
 }
 
 // The oldest standing mishap is named, even in a sensitive chamber. Otherwise the console finds
@@ -261,25 +274,28 @@ pub fn Afternoon.ask(edit self) -> Answer? {
   answer
 }
 
-// Returns the particles that passed during the second. A mishap that strikes as it ends has no part
-// in it, any more than a control that's turned then.
-pub fn Afternoon.run_a_second(edit self) -> List<Particle> {
+// A mishap that strikes as the second ends has no part in it, any more than a control that's turned
+// then.
+pub fn Afternoon.run_a_second(edit self) -> Passage {
   require not @is_over()
-  claim result == arrivals(@number, old @tally.seconds)
+  claim result.particles == arrivals(@number, old @tally.seconds)
+  claim result.reading == Reading(@chamber, old @applied_controls())
   claim @number == old @number and @tally.seconds == old @tally.seconds + 1
   claim @controls == old @controls and identical(@drill, old @drill)
   claim @chamber.follows(old @chamber, old @applied_controls())
   claim @has_kept_samples(old @samples) and @has_logged_since(old self)
   claim if Reading(@chamber, old @applied_controls()).condition() == :sensitive {
     @tally.sensitive_seconds == old @tally.sensitive_seconds + 1
-      and @tally.trails == old @tally.trails + result.size
+      and @tally.trails == old @tally.trails + result.particles.size
   } else {
     @tally.sensitive_seconds == old @tally.sensitive_seconds and @tally.trails == old @tally.trails
   }
 
   @chamber.run_a_second(@applied_controls())
-  now = @reading().condition()
-  @record_second(look_of(now), if now == :sensitive { :finding(:working) } else { @cause_of(now) })
+  reading = @reading()
+  condition = reading.condition()
+  particles = @record_second(look_of(condition), @cause_to_log(condition))
+  Passage { particles, reading }
 }
 
 // An insensitive second is put down to the oldest mishap that stood in it. Any other is logged
@@ -343,7 +359,9 @@ fn Afternoon.record_second(edit self, look: Look, cause: Cause) -> List<Particle
   prove @tally.seconds == second + 1
   prove @logbook.seconds() == @tally.seconds and @logbook.trails() == @tally.trails
   if @tally.seconds % sample_seconds == 0 {
-    @samples.push(Sample(Reading(@chamber, applied(@controls, @drill, @tally.seconds)), @tally))
+    // This is `@reading()`, which can't be called until the sample is in.
+    reading = Reading(@chamber, applied(@controls, @drill, @tally.seconds))
+    @samples.push(Sample(reading, @tally))
   }
 
   particles

@@ -126,8 +126,8 @@ test "meddling never changes the particles, and what's counted is what left a tr
       :add_ice => meddled.add_ice()
       :wait_a_minute => {
         for _ in 0..min(60, length - meddled.tally.seconds) {
-          particles = meddled.run_a_second()
-          expect particles == untouched.run_a_second()
+          particles = meddled.run_a_second().particles
+          expect particles == untouched.run_a_second().particles
           reading = meddled.reading()
           if reading.condition() != :sensitive { continue }
           trails_while_sensitive += particles.count(

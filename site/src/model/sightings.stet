@@ -1,5 +1,5 @@
 // The particles that passed a moment ago, and whose trails are still in the air.
-import ./afternoon { Afternoon, arrived_by, length }
+import ./afternoon { Afternoon, Passage, arrived_by, length }
 import ./particles { Particle, arrivals }
 import ./reading { Reading }
 import ./space { Point }
@@ -59,9 +59,7 @@ pub fn watch_a_second(edit afternoon: Afternoon, edit sightings: List<Sighting>,
   claim afternoon.tally.trails - old afternoon.tally.trails
     <= sightings[earlier..].count(sighting => sighting.trail is not none)
 
-  applied = afternoon.applied_controls()
-  passed = afternoon.run_a_second()
-  reading = Reading(afternoon.chamber, applied)
+  Passage { particles: passed, reading } = afternoon.run_a_second()
   for done, particle in passed {
     invariant sightings.size == earlier + done and identical(sightings[..earlier], old sightings)
     invariant every index in 0..done { sightings[earlier + index].is_of(passed[index], reading) }
@@ -106,11 +104,9 @@ pub fn skip(edit afternoon: Afternoon, seconds: Size) -> List<Sighting> {
       == afternoon.arrived
         - arrived_by(afternoon.number, min(second, max(end - 19, old afternoon.tally.seconds)))
 
-    applied = afternoon.applied_controls()
-    particles = afternoon.run_a_second()
+    Passage { particles, reading } = afternoon.run_a_second()
     age = end - second
     if age >= skipped_trail_life { continue }
-    reading = Reading(afternoon.chamber, applied)
     progress = F64(age) / F64(skipped_trail_life)
     for particle in particles { sightings.push(Sighting(particle, reading, progress)) }
   }

@@ -200,7 +200,7 @@ test "while the clock runs, every particle's trail is painted when it's due" {
     if second == 0 { continue }
 
     // A second's particles come during the next one, and at 1× a trail lasts for 3.5 seconds.
-    for particle in afternoon.run_a_second() {
+    for particle in afternoon.run_a_second().particles {
       age = (1000 - particle.delay) * 10 / 35
       if age < 40 { continue }  // It's still flashing up.
       trail = condense(particle, afternoon.reading()) else panic("a sensitive chamber missed one")
