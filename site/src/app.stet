@@ -1,7 +1,7 @@
 // A console over a simulated cloud chamber.
 import widgets/tooltips { Tooltips }
 import ./model/afternoon { Afternoon }
-import ./model/sightings
+import ./model/clock
 import ./session
 import ./views/chamber_view { ChamberView }
 import ./views/controls_panel { ControlsPanel }
@@ -18,7 +18,7 @@ import ./views/time_bar { TimeBar }
 import ./views/timeline { Timeline }
 
 // The page runs the afternoon only in the two ways whose sightings are proved.
-claim never uses Afternoon.run_a_second except [sightings.watch_a_second, sightings.skip]
+claim never uses Afternoon.run_a_second except [clock.watch_a_second, clock.skip]
 
 view Page() {
   <div class="console dark">

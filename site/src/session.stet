@@ -2,11 +2,12 @@
 import browser
 import router
 import ./model/afternoon { Afternoon, Answer, Check }
+import ./model/clock { skip, skip_to_change, watch_a_second }
 import ./model/controls { Knob }
 import ./model/findings { Remedy }
 import ./model/mishaps { MishapKind }
 import ./model/particles { AfternoonNumber }
-import ./model/sightings { Sighting, grow_older, skip, skip_to_change, watch_a_second }
+import ./model/sightings { Sighting, grow_older }
 import ./model/starts { Start }
 import ./notebook
 

@@ -1,8 +1,8 @@
 import test_tabs { BrowserTab, TestColor, css, wait }
 import ../model/afternoon { Afternoon }
 import ../model/air { layer_count }
+import ../model/clock
 import ../model/particles { Kind }
-import ../model/sightings
 import ../model/space { Point }
 import ../model/trails { condense }
 import ../page_helpers { open_paused, run_on, skip, skip_to_change, text_of }
@@ -139,7 +139,7 @@ test "from every viewpoint, each trail is painted where its droplets are" {
   wait(100ms)
 
   var afternoon = Afternoon(417, :running)
-  bright = sightings.skip(edit afternoon, 300).filter(sighting => sighting.progress < 0.5)
+  bright = clock.skip(edit afternoon, 300).filter(sighting => sighting.progress < 0.5)
   expect Kind.all.all(kind => bright.any(sighting => sighting.trail?.kind == kind))
   for sighting in bright {
     trail = sighting.trail else panic("a sensitive chamber missed one")
@@ -163,7 +163,7 @@ test "a skip to a change leaves the last few seconds' trails, even if it's a sec
 
   var afternoon = Afternoon(417, :running)
   afternoon.turn(:supply, 4)
-  recent = sightings.skip(edit afternoon, 2_194).filter(sighting => sighting.progress < 0.5)
+  recent = clock.skip(edit afternoon, 2_194).filter(sighting => sighting.progress < 0.5)
   expect recent.any(sighting => sighting.progress > 0.05)
   for sighting in recent {
     trail = sighting.trail else panic("a sensitive chamber missed one")
