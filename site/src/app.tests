@@ -1,6 +1,6 @@
 import test_tabs { css, open_blank_tab, open_tab, wait }
 import ./page_helpers {
-  is_heading_in_view, open_paused, open_warm_drill, particles_between, skip, skip_to_four, text_of,
+  is_heading_in_view, open_paused, open_warm, particles_between, skip, skip_to_four, text_of,
 }
 
 with test_tabs
@@ -185,7 +185,10 @@ test "random clicking breaks nothing" {
 // anything that differed between two drills would be giving their mishaps away.
 test "until four, drills look the same if their mishaps make no difference to the chamber" {
   set_time_limit(120s)
-  tabs = [open_warm_drill(1_111, 10, -10, 0, 0), open_warm_drill(2_222, 10, -10, 0, 0)]
+  tabs = [
+    open_warm(10, -10, 0, 0, number: 1_111, is_drill: true),
+    open_warm(10, -10, 0, 0, number: 2_222, is_drill: true),
+  ]
   for _ in 0..23 {
     for tab in tabs { skip(tab, 5) }
     expect tabs[0].screen().replace("1111", "2222") == tabs[1].screen()

@@ -15,28 +15,28 @@ pub fn set_controls(tab: BrowserTab, lid: Int, plate: Int, supply: Int, volts: I
   tab.type("Clearing voltage", "{volts}")
 }
 
-// Begins afternoon 417 from room temperature, and makes these settings with the clock paused.
-pub fn open_warm(lid: Int, plate: Int, supply: Int, volts: Int) -> BrowserTab {
-  tab = open_paused()
-  tab.set_frame_rate(4)
-  tab.click("New afternoon")
-  tab.click("From room temperature")
-  tab.type("Afternoon number", "417")
-  tab.click("Begin")
-  tab.click("Pause")
-  set_controls(tab, lid, plate, supply, volts)
-  tab
-}
-
-// Begins a drill from room temperature, and makes these settings with the clock paused.
-pub fn open_warm_drill(number: Int, lid: Int, plate: Int, supply: Int, volts: Int) -> BrowserTab {
+// Begins an afternoon from the dialog, with the start of this title, and pauses its clock.
+pub fn open_start(start: Str, number: Int, is_drill: Bool = false) -> BrowserTab {
   tab = open_paused()
   tab.click("New afternoon")
-  tab.click("From room temperature")
-  tab.click("Drill")
+  tab.click(start)
+  if is_drill { tab.click("Drill") }
   tab.type("Afternoon number", "{number}")
   tab.click("Begin")
   tab.click("Pause")
+  tab
+}
+
+// Begins from room temperature, and makes these settings with the clock paused.
+pub fn open_warm(
+  lid: Int,
+  plate: Int,
+  supply: Int,
+  volts: Int,
+  number: Int = 417,
+  is_drill: Bool = false,
+) -> BrowserTab {
+  tab = open_start("From room temperature", number, is_drill: is_drill)
   set_controls(tab, lid, plate, supply, volts)
   tab
 }
@@ -50,7 +50,7 @@ pub fn open_drill(number: Int) -> BrowserTab {
 
 // Runs a paused clock on by exactly this many seconds, and pauses it again.
 pub fn run_on(tab: BrowserTab, seconds: Int) {
-  skip(tab, seconds / 60)
+  skip(tab, seconds / 300 * 5)
   tab.set_frame_rate(4)
   for (speed, real_seconds) in [("60×", seconds % 300 / 60), ("1×", seconds % 60)] {
     if real_seconds == 0 { continue }
@@ -60,7 +60,10 @@ pub fn run_on(tab: BrowserTab, seconds: Int) {
   }
 }
 
+// For a time that the button can't make, there's `run_on`.
 pub fn skip(tab: BrowserTab, minutes: Int) {
+  require minutes % 5 == 0
+
   for _ in 0..minutes / 5 { tab.click("Skip 5 min") }
 }
 

@@ -1,4 +1,4 @@
-import test_tabs { BrowserTab, css, wait }
+import test_tabs { BrowserTab, css }
 import ../page_helpers {
   open_paused, open_warm, run_on, set_controls, skip, skip_to_change, text_of,
 }
@@ -14,9 +14,7 @@ test "with no voltage, the advice from the start is to turn it up, and then to w
   tab = open_warm(30, -30, 4, 0)
   expect advice_in(tab) == "Blank | Turn the clearing voltage up. | Clearing voltage | Turn up"
   expect text_of(tab, ".diagnosis h2") == "Fog is coming: the voltage is too low"
-  tab.click("60×")
-  wait(3s)
-  tab.click("Pause")
+  run_on(tab, 3 * 60)
   expect text_of(tab, ".clock") == "2:03:00 pm"
   expect advice_in(tab) == "Blank | Turn the clearing voltage up. | Clearing voltage | Turn up"
   expect tab.is_visible("Nothing to measure")

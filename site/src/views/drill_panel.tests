@@ -1,5 +1,5 @@
 import test_tabs { BrowserTab, css }
-import ../page_helpers { open_drill, open_paused, open_warm_drill, run_on, skip, text_of }
+import ../page_helpers { open_drill, open_paused, open_warm, run_on, skip, text_of }
 
 with test_tabs
 
@@ -16,7 +16,7 @@ test "an ordinary afternoon has no checks, score or guide to mishaps, and a dril
 }
 
 test "the console's answer is of the moment that it was asked, and marks no control" {
-  tab = open_warm_drill(417, 30, -30, 4, 0)
+  tab = open_warm(30, -30, 4, 0, is_drill: true)
   run_on(tab, 180)
   expect text_of(tab, ".diagnosis") == "Blank" and text_of(tab, ".answer") == ""
   tab.click("Ask the console")
@@ -104,7 +104,7 @@ test "one check mends two of a kind, a second is wrong, and another drill starts
 }
 
 test "at 1366 by 768 the buttons are in view with the chamber and the sliders, and stay put" {
-  tab = open_warm_drill(417, 30, -30, 4, 0)
+  tab = open_warm(30, -30, 4, 0, is_drill: true)
   tab.resize(1366, 768)
   first = tab.bounding_box("Ask the console")
   tab.click("Ask the console")

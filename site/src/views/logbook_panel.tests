@@ -1,5 +1,5 @@
 import test_tabs { css }
-import ../page_helpers { open_paused, open_warm_drill, particles_between, run_on, skip, text_of }
+import ../page_helpers { open_paused, open_warm, particles_between, run_on, skip, text_of }
 
 with test_tabs
 
@@ -21,7 +21,7 @@ test "the logbook lists each spell with its cause, newest first" {
 
 test "a drill's logbook and timeline join spells that look alike, and get their causes back at four" {
   set_time_limit(120s)
-  tab = open_warm_drill(417, 30, -30, 4, 160)
+  tab = open_warm(30, -30, 4, 160, is_drill: true)
   run_on(tab, 590)
   expect text_of(tab, ".clock") == "2:09:50 pm"
   expect tab.texts(css(".logbook td")) == [

@@ -1,5 +1,5 @@
 import test_tabs { css, wait }
-import ../page_helpers { open_paused, particles_between, skip, text_of }
+import ../page_helpers { open_paused, open_start, particles_between, skip, text_of }
 
 with test_tabs
 
@@ -45,12 +45,7 @@ test "an afternoon with no sensitive time reports no estimate, though the same p
 
 test "the same particles come again to the same start" {
   set_time_limit(120s)
-  tab = open_paused()
-  tab.click("New afternoon")
-  tab.click("Left in a fog")
-  tab.type("Afternoon number", "12")
-  tab.click("Begin")
-  tab.click("Pause")
+  tab = open_start("Left in a fog", 12)
   skip(tab, 120)
   tab.click("Same particles again")
   expect text_of(tab, ".clock, .condition") == "2:00:00 pm | Foggy"

@@ -1,5 +1,5 @@
 import test_tabs { css, open_tab, wait }
-import ../page_helpers { open_paused, skip, text_of }
+import ../page_helpers { open_paused, open_start, skip, text_of }
 
 with test_tabs
 
@@ -77,12 +77,7 @@ test "a link opens a drill, and the next afternoon is one too unless that's unch
 }
 
 test "a link carries the number and the drill, but not the start" {
-  tab = open_paused()
-  tab.click("New afternoon")
-  tab.click("Left in a fog")
-  tab.click("Drill")
-  tab.type("Afternoon number", "12")
-  tab.click("Begin")
+  tab = open_start("Left in a fog", 12, is_drill: true)
   expect tab.address() == "/?afternoon=12&drill=1" and text_of(tab, ".diagnosis") == "Foggy"
 
   linked = open_paused(tab.address())

@@ -1,7 +1,6 @@
 import test_tabs { BrowserTab, css, open_tab, wait }
 import ../page_helpers {
-  open_drill, open_paused, open_warm, open_warm_drill, run_on, set_controls, skip, skip_to_change,
-  text_of,
+  open_drill, open_paused, open_warm, run_on, set_controls, skip, skip_to_change, text_of,
 }
 
 with test_tabs
@@ -38,16 +37,7 @@ test "left alone, five skips stop at each change and at four, and log what 24 bl
 }
 
 test "from room temperature, skips stop as the chamber comes to life" {
-  tab = open_paused()
-  tab.click("New afternoon")
-  tab.click("From room temperature")
-  tab.type("Afternoon number", "417")
-  tab.click("Begin")
-  tab.click("Pause")
-  tab.type("Warm lid", "30")
-  tab.type("Cold plate", "-30")
-  tab.type("Alcohol supply", "4")
-  tab.type("Clearing voltage", "160")
+  tab = open_warm(30, -30, 4, 160)
   for (time, condition) in [("2:02:23", "Blank"), ("2:04:53", "Patchy")] {
     expect skip_to_change(tab) == time
     expect verdict(tab) == "{condition} | The vapor is still spreading"
@@ -177,7 +167,7 @@ test "in a drill, a skip stops when a mishap shows and not when it strikes, and 
 test "in a drill, a skip stops for no warning, and for no mishap that makes no difference" {
   set_time_limit(120s)
   expect skip_to_change(open_paused("/?afternoon=417&drill=1")) == "2:10:30"
-  expect skip_to_change(open_warm_drill(1_111, 10, -10, 0, 0)) == "4:00:00"
+  expect skip_to_change(open_warm(10, -10, 0, 0, number: 1_111, is_drill: true)) == "4:00:00"
 }
 
 test "the two skips are side by side, and on the screen at any width" {

@@ -1,5 +1,5 @@
 import test_tabs { BrowserTab, css }
-import ../page_helpers { open_paused, particles_between, skip }
+import ../page_helpers { open_paused, open_warm, particles_between, skip }
 
 with test_tabs
 
@@ -42,16 +42,7 @@ test "fog is drawn where it formed" {
 }
 
 test "an estimate above 60 a minute is still on the chart" {
-  tab = open_paused()
-  tab.click("New afternoon")
-  tab.click("From room temperature")
-  tab.type("Afternoon number", "61")
-  tab.click("Begin")
-  tab.click("Pause")
-  tab.type("Warm lid", "44")
-  tab.type("Cold plate", "-38")
-  tab.type("Alcohol supply", "8")
-  tab.type("Clearing voltage", "160")
+  tab = open_warm(44, -38, 8, 160, number: 61)
   skip(tab, 10)
 
   // There were 29 trails in the 25 seconds before the fog.
