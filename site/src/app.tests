@@ -1,6 +1,7 @@
 import test_tabs { css, open_blank_tab, open_tab, wait }
 import ./page_helpers {
-  is_heading_in_view, open_paused, open_warm, particles_between, skip, skip_to_four, text_of,
+  console_of, is_heading_in_view, open_paused, open_warm, particles_between, skip, skip_to_four,
+  text_of,
 }
 
 with test_tabs
@@ -58,18 +59,16 @@ test "the gauges show what the chamber is doing" {
 
 test "the felt dries, the console says so, and its advice brings the trails back" {
   tab = open_paused()
-  expect text_of(tab, ".condition") == "Sensitive" and tab.count(css(".advice")) == 0
-  expect tab.count(css(".diagnosis strong")) == 0
+  expect console_of(tab) == "Sensitive | Every particle leaves a trail"
   skip(tab, 5)
-  expect text_of(tab, ".condition, .diagnosis strong")
-    == "Sensitive | The felt is losing alcohol faster than it drips in."
+  expect console_of(tab)
+    == "Sensitive | Every particle leaves a trail | The felt is losing alcohol faster than it drips in."
   skip(tab, 15)
-  expect text_of(tab, ".condition, .diagnosis h2, .diagnosis strong")
-    == "Blank | The felt is too dry | Turn the alcohol supply up."
-  expect text_of(tab, ".advised label, .advice") == "Alcohol supply | Turn up"
+  expect console_of(tab)
+    == "Blank | The felt is too dry | Turn the alcohol supply up. | Alcohol supply | Turn up"
 
   tab.type("Alcohol supply", "12")
-  expect text_of(tab, ".diagnosis h2") == "The felt is soaking up alcohol"
+  expect console_of(tab) == "Blank | The felt is soaking up alcohol | Give it a moment."
   skip(tab, 5)
   expect text_of(tab, ".condition") == "Sensitive"
 }
@@ -78,9 +77,8 @@ test "too much alcohol fogs the chamber, and turning it down clears the fog" {
   tab = open_paused()
   tab.type("Alcohol supply", "15")
   skip(tab, 10)
-  expect text_of(tab, ".condition, .diagnosis h2, .diagnosis strong")
-    == "Foggy | The felt is dripping | Turn the alcohol supply down."
-  expect text_of(tab, ".advised label, .advice") == "Alcohol supply | Turn down"
+  expect console_of(tab)
+    == "Foggy | The felt is dripping | Turn the alcohol supply down. | Alcohol supply | Turn down"
 
   tab.type("Alcohol supply", "3")
   skip(tab, 5)
@@ -104,8 +102,7 @@ test "the plate warms, and ice can be added only while there's room and a spare"
   tab.type("Alcohol supply", "4")
   expect tab.is_disabled("Add ice") and tab.is_visible("2 spare, no room yet")
   skip(tab, 50)
-  expect text_of(tab, ".diagnosis h2") == "The tray needs more dry ice"
-  expect text_of(tab, ".diagnosis strong") == "Add ice."
+  expect console_of(tab) == "Blank | The tray needs more dry ice | Add ice. | Add ice"
   tab.click("Add ice")
   expect tab.is_disabled("Add ice") and tab.is_visible("1 spare, no room yet")
   skip(tab, 30)

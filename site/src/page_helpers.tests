@@ -85,6 +85,12 @@ pub fn is_heading_in_view(tab: BrowserTab) -> Bool {
 
 pub fn text_of(tab: BrowserTab, selector: Str) -> Text { tab.texts(css(selector)).join(" | ") }
 
+// The condition, and then whichever of these the console has: the cause, the advice or the warning,
+// and the control that's marked, with the way to turn it.
+pub fn console_of(tab: BrowserTab) -> Text {
+  text_of(tab, ".condition, .diagnosis :is(h2, strong), .advised label, .advice, .ice .primary")
+}
+
 // The particles of afternoon 417 between two times, which are in seconds.
 pub fn particles_between(from: Int, to: Int) -> Int {
   var count = 0

@@ -1,32 +1,29 @@
-import test_tabs { BrowserTab, css }
+import test_tabs { css }
 import ../page_helpers {
-  open_paused, open_warm, run_on, set_controls, skip, skip_to_change, text_of,
+  console_of, open_paused, open_warm, run_on, set_controls, skip, skip_to_change, text_of,
 }
 
 with test_tabs
 
-// The condition, the advice, and any slider that's marked.
-fn advice_in(tab: BrowserTab) -> Text {
-  text_of(tab, ".condition, .diagnosis strong") + " | " + text_of(tab, ".advised label, .advice")
-}
-
 test "with no voltage, the advice from the start is to turn it up, and then to wait" {
   tab = open_warm(30, -30, 4, 0)
-  expect advice_in(tab) == "Blank | Turn the clearing voltage up. | Clearing voltage | Turn up"
-  expect text_of(tab, ".diagnosis h2") == "Fog is coming: the voltage is too low"
+  expect console_of(tab)
+    == "Blank | Fog is coming: the voltage is too low | Turn the clearing voltage up. | Clearing voltage | Turn up"
   run_on(tab, 3 * 60)
   expect text_of(tab, ".clock") == "2:03:00 pm"
-  expect advice_in(tab) == "Blank | Turn the clearing voltage up. | Clearing voltage | Turn up"
+  expect console_of(tab)
+    == "Blank | Fog is coming: the voltage is too low | Turn the clearing voltage up. | Clearing voltage | Turn up"
   expect tab.is_visible("Nothing to measure")
 
   tab.type("Clearing voltage", "160")
-  expect text_of(tab, ".diagnosis strong") == "Give it a moment." and tab.count(css(".advice")) == 0
+  expect console_of(tab) == "Blank | The vapor is still spreading | Give it a moment."
 }
 
 test "the logbook gives the time before the fog as faded, under the cause that was shown" {
   tab = open_warm(30, -30, 4, 0)
   skip(tab, 10)
-  expect text_of(tab, ".condition, .diagnosis h2") == "Foggy | The voltage is too low"
+  expect console_of(tab)
+    == "Foggy | The voltage is too low | Turn the clearing voltage up. | Clearing voltage | Turn up"
   expect tab.texts(css(".logbook td")) == [
     "2:04:52", "Foggy", "The voltage is too low", "5 min 8 s", "not counted",
     "2:00:00", "Faded", "Fog is coming: the voltage is too low", "4 min 52 s", "not counted",
@@ -46,17 +43,14 @@ test "the report keeps the time before the fog apart from the fog" {
 
 test "a lid that's far too hot, or a plate that's far too cold, is marked at once" {
   tab = open_warm(44, -38, 8, 160)
-  expect advice_in(tab) == "Blank | Turn the warm lid down. | Warm lid | Turn down"
+  expect console_of(tab)
+    == "Blank | Fog is coming: the lid is too hot | Turn the warm lid down. | Warm lid | Turn down"
 
   tab.type("Warm lid", "30")
   tab.type("Cold plate", "-42")
   tab.type("Alcohol supply", "4")
-  expect advice_in(tab) == "Blank | Turn the cold plate up. | Cold plate | Turn up"
-}
-
-// The condition, its cause, and any slider that's marked.
-fn blame_in(tab: BrowserTab) -> Text {
-  text_of(tab, ".condition, .diagnosis h2") + " | " + text_of(tab, ".advised label, .advice")
+  expect console_of(tab)
+    == "Blank | Fog is coming: the plate is too cold | Turn the cold plate up. | Cold plate | Turn up"
 }
 
 test "no voltage in a chamber that was close to fog is blamed, in the logbook and the report too" {
@@ -67,7 +61,8 @@ test "no voltage in a chamber that was close to fog is blamed, in the logbook an
   tab.type("Clearing voltage", "0")
   for seconds in [60, 9 * 60] {
     run_on(tab, seconds)
-    expect blame_in(tab) == "Foggy | The voltage is too low | Clearing voltage | Turn up"
+    expect console_of(tab)
+      == "Foggy | The voltage is too low | Turn the clearing voltage up. | Clearing voltage | Turn up"
   }
 
   for minutes in [10, 35] {
@@ -89,7 +84,8 @@ test "a warm lid isn't blamed for having no voltage either" {
   tab.type("Clearing voltage", "0")
   for seconds in [60, 9 * 60] {
     run_on(tab, seconds)
-    expect blame_in(tab) == "Foggy | The voltage is too low | Clearing voltage | Turn up"
+    expect console_of(tab)
+      == "Foggy | The voltage is too low | Turn the clearing voltage up. | Clearing voltage | Turn up"
   }
 }
 
@@ -100,7 +96,8 @@ test "too high a voltage is blamed in a chamber that had only just vapor enough"
   tab.type("Clearing voltage", "600")
   for minutes in [0, 10] {
     skip(tab, minutes)
-    expect blame_in(tab) == "Blank | The voltage is too high | Clearing voltage | Turn down"
+    expect console_of(tab)
+      == "Blank | The voltage is too high | Turn the clearing voltage down. | Clearing voltage | Turn down"
   }
 
   tab.type("Clearing voltage", "160")
@@ -111,12 +108,14 @@ test "the plate is blamed when it's at fault" {
   cold = open_paused()
   set_controls(cold, 28, -50, 4, 160)
   expect skip_to_change(cold) == "2:00:34"
-  expect blame_in(cold) == "Foggy | The plate is too cold | Cold plate | Turn up"
+  expect console_of(cold)
+    == "Foggy | The plate is too cold | Turn the cold plate up. | Cold plate | Turn up"
 
   warm = open_paused()
   set_controls(warm, 30, -10, 4, 160)
   expect skip_to_change(warm) == "2:00:39"
-  expect blame_in(warm) == "Patchy | The plate is too warm | Cold plate | Turn down"
+  expect console_of(warm)
+    == "Patchy | The plate is too warm | Turn the cold plate down. | Cold plate | Turn down"
 }
 
 test "at 120 V a close call goes against the lid, and at 100 V against the voltage" {
@@ -125,9 +124,11 @@ test "at 120 V a close call goes against the lid, and at 100 V against the volta
   skip(tab, 15)
   tab.type("Clearing voltage", "120")
   expect skip_to_change(tab) == "2:19:19"
-  expect blame_in(tab) == "Foggy | The lid is too hot | Warm lid | Turn down"
+  expect console_of(tab)
+    == "Foggy | The lid is too hot | Turn the warm lid down. | Warm lid | Turn down"
   tab.type("Clearing voltage", "100")
-  expect blame_in(tab) == "Foggy | The voltage is too low | Clearing voltage | Turn up"
+  expect console_of(tab)
+    == "Foggy | The voltage is too low | Turn the clearing voltage up. | Clearing voltage | Turn up"
   tab.type("Clearing voltage", "160")
   expect skip_to_change(tab) == "2:19:20" and text_of(tab, ".condition") == "Sensitive"
 }
@@ -139,8 +140,7 @@ test "once the alcohol has run out, no control is marked" {
   skip(tab, 35)
   tab.click("Add ice")
   for time in ["2:40:21", "2:40:41", "2:59:05", "3:06:06"] { expect skip_to_change(tab) == time }
-  expect text_of(tab, ".condition, .diagnosis h2") == "Patchy | The alcohol has run out"
-  expect tab.count(css(".advised, .advice, .ice .primary")) == 0
+  expect console_of(tab) == "Patchy | The alcohol has run out"
 }
 
 test "once the last of the ice runs low, no control is marked, and no block can be added" {
@@ -153,10 +153,10 @@ test "once the last of the ice runs low, no control is marked, and no block can 
   }
 
   skip(tab, 45)
-  expect text_of(tab, ".condition, .diagnosis strong") == "Sensitive | The dry ice is getting low."
+  expect console_of(tab)
+    == "Sensitive | Every particle leaves a trail | The dry ice is getting low."
   expect skip_to_change(tab) == "3:56:51"
-  expect text_of(tab, ".condition, .diagnosis h2") == "Patchy | Too little dry ice is left"
-  expect tab.count(css(".advised, .advice, .ice .primary")) == 0
+  expect console_of(tab) == "Patchy | Too little dry ice is left"
   expect tab.is_disabled("Add ice") and text_of(tab, ".ice small") == "None left"
 }
 
@@ -164,9 +164,10 @@ test "a soaking felt isn't waited for with no voltage" {
   tab = open_paused()
   skip(tab, 20)
   tab.type("Alcohol supply", "12")
-  expect text_of(tab, ".diagnosis h2") == "The felt is soaking up alcohol"
+  expect console_of(tab) == "Blank | The felt is soaking up alcohol | Give it a moment."
   tab.type("Clearing voltage", "0")
-  expect advice_in(tab) == "Blank | Turn the clearing voltage up. | Clearing voltage | Turn up"
+  expect console_of(tab)
+    == "Blank | Fog is coming: the voltage is too low | Turn the clearing voltage up. | Clearing voltage | Turn up"
 }
 
 test "on a narrow phone, the sliders stay put when a fog is foretold" {

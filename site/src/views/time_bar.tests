@@ -1,26 +1,29 @@
 import test_tabs { BrowserTab, css, open_tab, wait }
 import ../page_helpers {
-  open_drill, open_paused, open_warm, run_on, set_controls, skip, skip_to_change, text_of,
+  console_of, open_drill, open_paused, open_warm, run_on, set_controls, skip, skip_to_change,
+  text_of,
 }
 
 with test_tabs
 
-fn verdict(tab: BrowserTab) -> Text { text_of(tab, ".condition, .diagnosis h2") }
-fn next_step(tab: BrowserTab) -> Text { text_of(tab, ".diagnosis strong") }
 fn trails(tab: BrowserTab) -> Text { tab.texts(css(".rate dd"))[0] }
 
 test "left alone, five skips stop at each change and at four, and log what 24 blind ones do" {
   set_time_limit(120s)
   tab = open_paused()
   expect skip_to_change(tab) == "2:01:43"
-  expect verdict(tab) == "Sensitive | Every particle leaves a trail" and trails(tab) == "66"
-  expect next_step(tab) == "The felt is losing alcohol faster than it drips in."
+  expect console_of(tab)
+    == "Sensitive | Every particle leaves a trail | The felt is losing alcohol faster than it drips in."
+  expect trails(tab) == "66"
   expect skip_to_change(tab) == "2:10:30"
-  expect verdict(tab) == "Patchy | The felt is too dry" and trails(tab) == "445"
+  expect console_of(tab)
+    == "Patchy | The felt is too dry | Turn the alcohol supply up. | Alcohol supply | Turn up"
+  expect trails(tab) == "445"
   expect skip_to_change(tab) == "2:14:23"
-  expect verdict(tab) == "Blank | The felt is too dry"
+  expect console_of(tab)
+    == "Blank | The felt is too dry | Turn the alcohol supply up. | Alcohol supply | Turn up"
   expect skip_to_change(tab) == "2:45:27"
-  expect verdict(tab) == "Blank | The tray needs more dry ice"
+  expect console_of(tab) == "Blank | The tray needs more dry ice | Add ice. | Add ice"
   expect tab.count(css(".report, .notebook td")) == 0
 
   expect skip_to_change(tab) == "4:00:00"
@@ -40,7 +43,7 @@ test "from room temperature, skips stop as the chamber comes to life" {
   tab = open_warm(30, -30, 4, 160)
   for (time, condition) in [("2:02:23", "Blank"), ("2:04:53", "Patchy")] {
     expect skip_to_change(tab) == time
-    expect verdict(tab) == "{condition} | The vapor is still spreading"
+    expect console_of(tab) == "{condition} | The vapor is still spreading | Give it a moment."
     expect text_of(tab, ".rate .headline p").starts_with("Nothing to measure")
   }
 
@@ -54,10 +57,14 @@ test "a skip stops for a warning in time to act, and not for the ice that was ad
   tab = open_paused()
   tab.type("Alcohol supply", "4")
   expect skip_to_change(tab) == "2:36:34"
-  expect next_step(tab) == "The dry ice is getting low." and trails(tab) == "1,623"
+  expect console_of(tab)
+    == "Sensitive | Every particle leaves a trail | The dry ice is getting low."
+  expect trails(tab) == "1,623"
   tab.click("Add ice")
-  expect next_step(tab) == ""
-  expect skip_to_change(tab) == "3:18:14" and next_step(tab) == "The dry ice is getting low."
+  expect console_of(tab) == "Sensitive | Every particle leaves a trail"
+  expect skip_to_change(tab) == "3:18:14"
+  expect console_of(tab)
+    == "Sensitive | Every particle leaves a trail | The dry ice is getting low."
   tab.click("Add ice")
   expect skip_to_change(tab) == "3:59:54"
   expect skip_to_change(tab) == "4:00:00"
@@ -69,26 +76,30 @@ test "a skip stops when one warning takes another's place" {
   tab = open_paused()
   tab.type("Alcohol supply", "6")
   expect skip_to_change(tab) == "2:25:03"
-  expect next_step(tab) == "The felt is filling up, and will drip."
+  expect console_of(tab)
+    == "Sensitive | Every particle leaves a trail | The felt is filling up, and will drip."
   expect skip_to_change(tab) == "2:36:34"
-  expect next_step(tab) == "The dry ice is getting low."
+  expect console_of(tab)
+    == "Sensitive | Every particle leaves a trail | The dry ice is getting low."
   expect skip_to_change(tab) == "2:38:02"
-  expect verdict(tab) == "Foggy | The felt is dripping"
+  expect console_of(tab)
+    == "Foggy | The felt is dripping | Turn the alcohol supply down. | Alcohol supply | Turn down"
 }
 
 test "a skip runs straight to a fade that comes with no warning" {
   tab = open_paused()
   set_controls(tab, 24, -30, 2, 160)
-  expect next_step(tab) == ""
+  expect console_of(tab) == "Sensitive | Every particle leaves a trail"
   expect skip_to_change(tab) == "2:18:45"
-  expect verdict(tab) == "Patchy | The felt is too dry"
+  expect console_of(tab)
+    == "Patchy | The felt is too dry | Turn the alcohol supply up. | Alcohol supply | Turn up"
 }
 
 // The time and the warning after three presses, or fewer if the ice is said to be low by then.
 fn skip_toward_low_ice(tab: BrowserTab) -> Text {
   for _ in 0..3 {
     _ = skip_to_change(tab)
-    if next_step(tab) == "The dry ice is getting low." { break }
+    if console_of(tab).ends_with("The dry ice is getting low.") { break }
   }
 
   text_of(tab, ".clock, .diagnosis strong")
@@ -111,9 +122,11 @@ test "a change may be only a second away" {
   tab = open_paused()
   tab.type("Alcohol supply", "4")
   tab.type("Clearing voltage", "0")
-  expect skip_to_change(tab) == "2:00:15" and verdict(tab) == "Foggy | The voltage is too low"
+  expect skip_to_change(tab) == "2:00:15"
+  expect console_of(tab)
+    == "Foggy | The voltage is too low | Turn the clearing voltage up. | Clearing voltage | Turn up"
   tab.type("Clearing voltage", "160")
-  expect verdict(tab) == "Foggy | The fog is clearing"
+  expect console_of(tab) == "Foggy | The fog is clearing | Give it a moment."
   expect skip_to_change(tab) == "2:00:16" and text_of(tab, ".condition") == "Sensitive"
 }
 
