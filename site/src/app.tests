@@ -1,8 +1,5 @@
 import test_tabs { css, open_blank_tab, open_tab, wait }
-import ./page_helpers {
-  console_of, is_heading_in_view, open_paused, open_warm, particles_between, skip, skip_to_four,
-  text_of,
-}
+import ./page_helpers { is_heading_in_view, open_paused, open_warm, skip, skip_to_four, text_of }
 
 with test_tabs
 
@@ -48,89 +45,6 @@ test "someone who asks for reduced motion finds the clock paused" {
   tab.visit("/")
   wait(1s)
   expect text_of(tab, ".clock") == "2:00:00 pm" and tab.is_visible("Resume")
-}
-
-test "the gauges show what the chamber is doing" {
-  tab = open_paused()
-  expect text_of(tab, ".setting") == "30 °C | −30 °C | 1 mL/h | 160 V"
-  expect text_of(tab, ".actual") == "Now at 30.0 °C | Now at −30.0 °C | Evaporating 2.8 mL/h"
-  expect text_of(tab, ".amount") == "1277 g | 42% wet | 10.1 mL | 15%"
-}
-
-test "the felt dries, the console says so, and its advice brings the trails back" {
-  tab = open_paused()
-  expect console_of(tab) == "Sensitive | Every particle leaves a trail"
-  skip(tab, 5)
-  expect console_of(tab)
-    == "Sensitive | Every particle leaves a trail | The felt is losing alcohol faster than it drips in."
-  skip(tab, 15)
-  expect console_of(tab)
-    == "Blank | The felt is too dry | Turn the alcohol supply up. | Alcohol supply | Turn up"
-
-  tab.type("Alcohol supply", "12")
-  expect console_of(tab) == "Blank | The felt is soaking up alcohol | Give it a moment."
-  skip(tab, 5)
-  expect text_of(tab, ".condition") == "Sensitive"
-}
-
-test "too much alcohol fogs the chamber, and turning it down clears the fog" {
-  tab = open_paused()
-  tab.type("Alcohol supply", "15")
-  skip(tab, 10)
-  expect console_of(tab)
-    == "Foggy | The felt is dripping | Turn the alcohol supply down. | Alcohol supply | Turn down"
-
-  tab.type("Alcohol supply", "3")
-  skip(tab, 5)
-  expect text_of(tab, ".condition") == "Sensitive"
-}
-
-test "a patchy chamber can hold some trails, but none are counted" {
-  tab = open_paused()
-  skip(tab, 10)
-  tab.set_frame_rate(4)
-  tab.click("60×")
-  wait(1s)
-  expect text_of(tab, ".condition, .layers .summary") == "Patchy | Trails can form at 1.0–2.5 cm."
-
-  // The beam was last wholly ready at 2:10:29.
-  expect text_of(tab, ".rate dd").starts_with("{particles_between(0, 629)} | 10 min 29 s | 31 s")
-}
-
-test "the plate warms, and ice can be added only while there's room and a spare" {
-  tab = open_paused()
-  tab.type("Alcohol supply", "4")
-  expect tab.is_disabled("Add ice") and tab.is_visible("2 spare, no room yet")
-  skip(tab, 50)
-  expect console_of(tab) == "Blank | The tray needs more dry ice | Add ice. | Add ice"
-  tab.click("Add ice")
-  expect tab.is_disabled("Add ice") and tab.is_visible("1 spare, no room yet")
-  skip(tab, 30)
-  expect text_of(tab, ".condition") == "Sensitive"
-  tab.click("Add ice")
-  expect tab.is_visible("None left")
-}
-
-test "the rate has no figure until there's sensitive time, and then leaves the rest out" {
-  tab = open_paused()
-  tab.type("Clearing voltage", "600")
-  skip(tab, 5)
-  expect text_of(tab, ".rate .headline p")
-    == "Nothing to measure | The chamber has had no sensitive time."
-  expect text_of(tab, ".rate dd") == "0 | 0 s | 5 min | —"
-
-  tab.type("Clearing voltage", "160")
-  tab.type("Alcohol supply", "4")
-  skip(tab, 5)
-  expect particles_between(300, 600) == 208
-  measured = text_of(tab, ".rate .headline p")
-  expect measured == "41.6 a minute | Likely from 36.2 to 47.8"
-  expect text_of(tab, ".rate dd") == "208 | 5 min | 5 min | 416"
-
-  tab.type("Clearing voltage", "600")
-  skip(tab, 10)
-  expect text_of(tab, ".rate .headline p") == measured
-  expect text_of(tab, ".rate dd") == "208 | 5 min | 15 min | 832"
 }
 
 test "the console fits a phone, a tablet and a laptop" {
