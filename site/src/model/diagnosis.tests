@@ -25,6 +25,14 @@ test "one wrong setting is named" {
   expect finding_after(15, Controls { ..well_set, volts: 0 }) == :weak_field
 }
 
+// Its bottle has been emptied at full supply, and its felt has since dried.
+fn drained_chamber() -> Chamber {
+  var chamber = chamber_after(43, Controls { ..well_set, supply: 15 })
+  chamber.add_ice()
+  run_for(edit chamber, well_set, 35)
+  chamber
+}
+
 test "what has run out is named" {
   expect finding_after(65, well_set) == :low_ice
 
@@ -32,10 +40,7 @@ test "what has run out is named" {
   run_for(edit chamber, well_set, 15)
   expect finding_in(chamber, well_set) == :no_ice
 
-  chamber = chamber_after(43, Controls { ..well_set, supply: 15 })
-  chamber.add_ice()
-  run_for(edit chamber, well_set, 35)
-  expect finding_in(chamber, well_set) == :empty_bottle
+  expect finding_in(drained_chamber(), well_set) == :empty_bottle
 }
 
 test "the plate isn't to be turned down when the ice has gone" {
@@ -168,10 +173,8 @@ test "a dry felt brings fog only if the drip will make it wet enough to" {
   expect finding_in(dry, Controls { ..well_set, lid: 42, supply: 4 }) == :dry_felt
   expect finding_in(dry, Controls { ..well_set, lid: 42, supply: 8 }) == :hot_lid_ahead
 
-  var drained = chamber_after(43, Controls { ..well_set, supply: 15 })
-  drained.add_ice()
-  run_for(edit drained, well_set, 35)
-  expect finding_in(drained, Controls { ..well_set, supply: 15, volts: 0 }) == :empty_bottle
+  expect finding_in(drained_chamber(), Controls { ..well_set, supply: 15, volts: 0 })
+    == :empty_bottle
 }
 
 test "a lid that's turned down wets the felt from the air, and that fog is foreseen too" {

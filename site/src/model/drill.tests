@@ -1,3 +1,5 @@
+import ./helpers { well_set }
+
 fn found_in(drill: Drill) -> List<Int?> {
   drill.mishaps.map(mishap => mishap.found.map(at => Int(at)))
 }
@@ -26,11 +28,10 @@ test "one check mends every standing mishap of its kind, and the same check agai
 }
 
 test "mishaps stand together, and mending the oldest leaves the next" {
-  settings = Controls { lid: 30, plate: -30, supply: 4, volts: 160 }
   var drill = Drill(4)
-  expect drill.hinder(settings, 4_300) == Controls { ..settings, lid: 10, plate: -10 }
+  expect drill.hinder(well_set, 4_300) == Controls { ..well_set, lid: 10, plate: -10 }
   expect drill.oldest(4_300) == :ice and drill.check(:ice, 4_300) == 3
-  expect drill.hinder(settings, 4_300) == Controls { ..settings, lid: 10 }
+  expect drill.hinder(well_set, 4_300) == Controls { ..well_set, lid: 10 }
   expect drill.oldest(4_300) == :heater
 }
 

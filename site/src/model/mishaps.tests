@@ -1,3 +1,5 @@
+import ./helpers { well_set }
+
 test "over all the numbers, each mishap takes every second of its quarter hour, and no other" {
   (index, minute) = each((0, 10), (1, 30), (2, 50), (3, 70), (4, 90))
   seconds = Set.of(List.filled_by(9_999, below => Int(scheduled(below + 1, index).struck)))
@@ -26,12 +28,11 @@ test "a mishap earns 20, less 1 for each whole minute that it stood, but at leas
 }
 
 test "a mishap holds back its own control, and only one that asks for more than it allows" {
-  usual = Controls { lid: 30, plate: -30, supply: 4, volts: 160 }
-  expect MishapKind.all.map(kind => kind.hinder(usual)) == [
-    Controls { ..usual, lid: 10 },
-    Controls { ..usual, plate: -10 },
-    Controls { ..usual, supply: 0 },
-    Controls { ..usual, volts: 0 },
+  expect MishapKind.all.map(kind => kind.hinder(well_set)) == [
+    Controls { ..well_set, lid: 10 },
+    Controls { ..well_set, plate: -10 },
+    Controls { ..well_set, supply: 0 },
+    Controls { ..well_set, volts: 0 },
   ]
 
   mild = Controls { lid: 7, plate: -6, supply: 0, volts: 0 }

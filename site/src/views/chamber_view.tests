@@ -21,12 +21,18 @@ fn camera_of(tab: BrowserTab, chosen: Viewpoint) -> Camera {
   Camera(chosen.pose, box.width, box.height)
 }
 
-// The canvas's colors along a level line, this many millimeters above the plate.
-fn colors_at(tab: BrowserTab, millimeters: Int) -> List<TestColor> {
+// This asks for the middle of a pixel, since at its very edge the answer may be its neighbor's.
+fn color_of(tab: BrowserTab, camera: Camera, point: Point) -> TestColor {
+  pixel = camera.see(point)
+  tab.color_at(css("canvas"), pixel.x.floor() + 0.5, pixel.y.floor() + 0.5)
+}
+
+// From the side, the colors of evenly spaced pixels at one height, from one wall to the other. The
+// height is in tenths of a millimeter.
+fn row_at(tab: BrowserTab, up: Int, count: Int) -> List<TestColor> {
   camera = camera_of(tab, :side)
-  List.filled_by(70, step => {
-    pixel = camera.see(Point { across: 100 + step * 40, back: 0, up: millimeters * 10 })
-    tab.color_at(css("canvas"), pixel.x, pixel.y)
+  List.filled_by(count, step => {
+    color_of(tab, camera, Point { across: 50 + step * 2900 / count, back: 0, up })
   })
 }
 
@@ -38,15 +44,15 @@ fn is_amber(color: TestColor) -> Bool { color.a > 80 and color.r > color.b + 80 
 test "trails are painted in the ready layers alone, and go when the field sweeps those" {
   set_time_limit(120s)
   tab = open_from_the_side()
-  expect not colors_at(tab, 22).any(is_painted)
+  expect not row_at(tab, 220, 70).any(is_painted)
   skip(tab, 5)
   wait(100ms)
-  expect colors_at(tab, 22).any(is_painted)
-  expect not colors_at(tab, 52).any(is_painted) and not colors_at(tab, 3).any(is_painted)
+  expect row_at(tab, 220, 70).any(is_painted)
+  expect not row_at(tab, 520, 70).any(is_painted) and not row_at(tab, 30, 70).any(is_painted)
 
   tab.type("Clearing voltage", "600")
   wait(100ms)
-  expect not colors_at(tab, 22).any(is_painted)
+  expect not row_at(tab, 220, 70).any(is_painted)
 }
 
 test "unseen particles are ringed in amber, but only on request" {
@@ -55,12 +61,12 @@ test "unseen particles are ringed in amber, but only on request" {
   tab.type("Clearing voltage", "600")
   skip(tab, 5)
   wait(100ms)
-  before = colors_at(tab, 17) + colors_at(tab, 22)
+  before = row_at(tab, 170, 70) + row_at(tab, 220, 70)
   expect not before.any(color => color.a > 80)
 
   tab.click("Ring unseen particles")
   wait(100ms)
-  after = colors_at(tab, 17) + colors_at(tab, 22)
+  after = row_at(tab, 170, 70) + row_at(tab, 220, 70)
   expect after.any(is_amber)
 
   // Once nothing is missed, the old rings fade.
@@ -68,7 +74,7 @@ test "unseen particles are ringed in amber, but only on request" {
   tab.set_frame_rate(4)
   tab.click("10×")
   wait(3s)
-  expect not (colors_at(tab, 17) + colors_at(tab, 22)).any(is_amber)
+  expect not (row_at(tab, 170, 70) + row_at(tab, 220, 70)).any(is_amber)
 }
 
 test "trails come back with the vapor, and new ones keep coming while the clock runs" {
@@ -77,33 +83,19 @@ test "trails come back with the vapor, and new ones keep coming while the clock 
   tab.set_frame_rate(4)
   skip(tab, 20)
   wait(500ms)
-  expect not colors_at(tab, 22).any(is_painted)
+  expect not row_at(tab, 220, 70).any(is_painted)
 
   tab.type("Alcohol supply", "12")
   skip(tab, 5)
   wait(500ms)
-  expect colors_at(tab, 22).any(is_painted)
+  expect row_at(tab, 220, 70).any(is_painted)
 
   // By now, every trail from the skip has gone.
   tab.click("60×")
   wait(1s)
   tab.click("Pause")
   wait(500ms)
-  expect (colors_at(tab, 17) + colors_at(tab, 22)).any(is_painted)
-}
-
-// This asks for the middle of a pixel, since at its very edge the answer may be its neighbor's.
-fn color_of(tab: BrowserTab, camera: Camera, point: Point) -> TestColor {
-  pixel = camera.see(point)
-  tab.color_at(css("canvas"), pixel.x.floor() + 0.5, pixel.y.floor() + 0.5)
-}
-
-// From the side, the colors of evenly spaced pixels at one height, from one wall to the other.
-fn row_at(tab: BrowserTab, up: Int, count: Int) -> List<TestColor> {
-  camera = camera_of(tab, :side)
-  List.filled_by(count, step => {
-    color_of(tab, camera, Point { across: 50 + step * 2900 / count, back: 0, up })
-  })
+  expect (row_at(tab, 170, 70) + row_at(tab, 220, 70)).any(is_painted)
 }
 
 // One letter for the middle of each layer, from the plate up.

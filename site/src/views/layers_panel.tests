@@ -80,7 +80,7 @@ test "whichever layer is chosen, by mouse or keyboard, what's shown of it is alw
     if number % 2 == 1 { tab.hover(bar) } else { tab.press_in(below, "up") }
     for _ in 0..2 {
       wait(500ms)
-      expect tab.texts(css("p, [role=tooltip]")).has(tab.name_of(bar))
+      expect text_of(tab, ".readout") == tab.name_of(bar)
     }
   }
 }
