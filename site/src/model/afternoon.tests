@@ -147,7 +147,7 @@ test "the likely range holds the true rate about 19 times in 20, though half the
     var afternoon = Afternoon(number, :running)
     run_until(edit afternoon, 20)
     estimate = afternoon.tally.estimate() else panic("a running chamber starts out sensitive")
-    truth = true_rate(number) * 10
+    truth = true_rate(number)
     if estimate.low <= truth <= estimate.high { hits += 1 }
     if estimate.uncorrected_rate > truth * 3 / 4 { uncorrected_hits += 1 }
   }

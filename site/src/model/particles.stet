@@ -2,6 +2,7 @@
 // arrive in a second depends on the afternoon's number alone.
 import random { Rng }
 import ./space { Point, beam_end, beam_start, depth, layer_height, width }
+import ./tally { one_a_minute, one_a_second }
 
 // Afternoons that have the same number get the same particles.
 pub type AfternoonNumber = Int where 1 <= it <= 9_999, "Choose a number from 1 to 9999."
@@ -18,15 +19,18 @@ pub data Particle {
   shape: Int,
 }
 
-// The particles a minute that arrive on average, which is what the club is trying to measure.
-pub fn true_rate(number: AfternoonNumber) -> Int { random.new(number).between(24, 48) }
+// The rate at which particles arrive on average, which is what the club is trying to measure. Like
+// an estimate, it's in tenths.
+pub fn true_rate(number: AfternoonNumber) -> Int {
+  random.new(number).between(24, 48) * one_a_minute
+}
 
 pub fn arrivals(number: AfternoonNumber, second: Int) -> List<Particle> {
   claim every particle in result {
     particle.crossing.is_in_beam() and 0 <= particle.delay < 1000
   }
 
-  mean_gap = 60.0 / F64(true_rate(number))
+  mean_gap = F64(one_a_second) / F64(true_rate(number))
   var rng = random.stream(number, second + 1)
   var particles = List<Particle>()
   var time = 0.0

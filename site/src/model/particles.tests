@@ -6,7 +6,7 @@ fn an_hour(number: AfternoonNumber) -> List<Particle> {
 
 test "particles arrive at the afternoon's true rate, give or take four standard deviations" {
   number = each(1, 2, 417, 9_999)
-  expected = F64(true_rate(number) * 60)
+  expected = F64(true_rate(number) * 60 / one_a_minute)
   expect (F64(an_hour(number).size) - expected).abs() < 4.0 * expected.sqrt()
 }
 
@@ -16,5 +16,5 @@ test "every kind arrives, and another afternoon has other particles" {
 }
 
 test "the true rate is from 24 to 48 a minute" (number: AfternoonNumber) {
-  expect 24 <= true_rate(number) <= 48
+  expect 240 <= true_rate(number) <= 480 and true_rate(number) % 10 == 0
 }

@@ -1,7 +1,8 @@
 // The count of trails, and the rate that's estimated from it.
 
-// Rates are in tenths of a trail a minute, so one trail a second is this.
-const one_a_second = 600
+// Every rate is in tenths of a trail a minute.
+pub const one_a_minute = 10
+pub const one_a_second = 60 * one_a_minute
 
 pub type Tally {
   pub readonly seconds: Size = 0,

@@ -20,7 +20,7 @@ fn verdict(estimate: Estimate?, truth: Int) -> Text {
 pub view Report() {
   live afternoon = session.afternoon
   live estimate = @afternoon.tally.estimate()
-  live truth = true_rate(@afternoon.number) * 10
+  live truth = true_rate(@afternoon.number)
 
   <dialog.Dialog aria-label="Report" style.width="33rem" on.close={session.close_sheet()}>
     <div class="report">

@@ -6,7 +6,8 @@ with test_tabs
 // Left alone, afternoon 417 is sensitive for its first 629 seconds.
 test "the report gives the estimate beside the truth, and says where the time went" {
   set_time_limit(120s)
-  expect (particles_between(0, 629), particles_between(0, 7200), true_rate(417)) == (445, 5_317, 45)
+  expect (particles_between(0, 629), particles_between(0, 7200), true_rate(417))
+    == (445, 5_317, 450)
   tab = open_paused()
   skip(tab, 115)
   expect tab.count(css(".truth")) == 0 and not tab.is_visible("True rate")

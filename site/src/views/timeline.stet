@@ -4,6 +4,7 @@ import ../model/afternoon { length }
 import ../model/air { layer_count }
 import ../model/particles { true_rate }
 import ../model/space { beam_end, beam_start }
+import ../model/tally { one_a_minute }
 import ../picture/plots { bands_path, highest_rate, range_points, rate_points }
 import ../session
 
@@ -106,7 +107,7 @@ view Rates() {
     </ul>
   </header>
   <div class="scale" aria-hidden="true">
-    <span>"{@top / 10}"</span><span>"{@top / 20}"</span><span>"0"</span>
+    <span>"{@top / one_a_minute}"</span><span>"{@top / 2 / one_a_minute}"</span><span>"0"</span>
   </div>
   <svg
     class="rates"
@@ -120,7 +121,7 @@ view Rates() {
     <polyline class="uncorrected" points={@uncorrected}/>
     <polyline class="estimate" points={@estimated}/>
     if session.is_over {
-      truth = true_rate(session.afternoon.number) * 10
+      truth = true_rate(session.afternoon.number)
       <line class="truth" x2={length} y1={-truth} y2={-truth}/>
     }
     <Now from={-@top}/>
