@@ -17,13 +17,16 @@ fn Row.new(mishap: Mishap) -> Row {
   }
 }
 
+// Each is named for the field of Row that it shows.
+table Column | label: Str {
+  mishap     | "Mishap"
+  struck     | "Struck"
+  found      | "Found"
+  points     | "Points"
+}
+
 pub view DrillReport(marks: Marks, mishaps: List<Mishap>) {
-  live columns = [
-    data_table.column("mishap", "Mishap"),
-    data_table.column("struck", "Struck"),
-    data_table.column("found", "Found"),
-    data_table.column("points", "Points"),
-  ]
+  live columns = Column.all.map(column => data_table.column(column.name, column.label))
   live rows = mishaps.map(mishap => Row(mishap))
   live table = data_table.table(@rows, row => "{row.struck}", @columns, default_sort: "struck")
 
@@ -37,11 +40,11 @@ pub view DrillReport(marks: Marks, mishaps: List<Mishap>) {
     </header>
     <data_table.Table table={@table} label="Mishaps">
       view cell(row, field) {
-        match field {
-          "mishap" => "{row.mishap}"
-          "struck" => "{format.clock(row.struck)}"
-          "found" => "{row.found.map(second => format.clock(second)) else "never found"}"
-          else => "{row.points}"
+        match Column.from_name(field) else panic("the table has only these columns") {
+          :mishap => "{row.mishap}"
+          :struck => "{format.clock(row.struck)}"
+          :found => "{row.found.map(second => format.clock(second)) else "never found"}"
+          :points => "{row.points}"
         }
       }
     </data_table.Table>

@@ -3,16 +3,19 @@ import extra/data_table
 import ../format
 import ../notebook { Attempt }
 
+// Each is named for the field of Attempt that it shows.
+table Column        | label: Str {
+  ordinal           | "Try"
+  number            | "Afternoon"
+  start             | "Start"
+  arrived           | "Particles"
+  sensitive_percent | "Sensitive"
+  rate              | "Estimate"
+  score             | "Score"
+}
+
 pub view NotebookPanel() {
-  live columns = [
-    data_table.column("ordinal", "Try"),
-    data_table.column("number", "Afternoon"),
-    data_table.column("start", "Start"),
-    data_table.column("arrived", "Particles"),
-    data_table.column("sensitive_percent", "Sensitive"),
-    data_table.column("rate", "Estimate"),
-    data_table.column("score", "Score"),
-  ]
+  live columns = Column.all.map(column => data_table.column(column.name, column.label))
   live table = data_table.table(
     notebook.attempts,
     attempt => "{attempt.ordinal}",
@@ -33,13 +36,13 @@ pub view NotebookPanel() {
 }
 
 fn cell_text(attempt: Attempt, field: Str) -> Text {
-  match field {
-    "ordinal" => "{attempt.ordinal}"
-    "number" => "{attempt.number}"
-    "start" => attempt.start.title
-    "arrived" => Int(attempt.arrived).with_commas()
-    "sensitive_percent" => "{attempt.sensitive_percent}%"
-    "score" => attempt.score.map(score => "{score}") else "—"
-    else => attempt.rate.map(rate => "{format.tenths(rate)} a minute") else "—"
+  match Column.from_name(field) else panic("the table has only these columns") {
+    :ordinal => "{attempt.ordinal}"
+    :number => "{attempt.number}"
+    :start => attempt.start.title
+    :arrived => Int(attempt.arrived).with_commas()
+    :sensitive_percent => "{attempt.sensitive_percent}%"
+    :rate => attempt.rate.map(rate => "{format.tenths(rate)} a minute") else "—"
+    :score => attempt.score.map(score => "{score}") else "—"
   }
 }

@@ -59,13 +59,13 @@ view Spells() {
     role="img"
     aria-label="Sensitive, faded and foggy spells"
   >
-    for spell in session.entries {
+    for entry in session.entries {
       <rect
-        class="look-{spell.look.name}"
-        x={spell.start}
-        width={spell.seconds}
+        class="look-{entry.look.name}"
+        x={entry.start}
+        width={entry.seconds}
         height="1"
-        data-tip="From {format.clock(spell.start)}: {spell.cause?.title() else spell.look.label}"
+        data-tip="From {format.clock(entry.start)}: {entry.cause?.title() else entry.look.label}"
       />
     }
   </svg>
