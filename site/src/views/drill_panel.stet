@@ -4,7 +4,7 @@ import ../model/afternoon { Check }
 import ../model/drill { Marks }
 import ../model/mishaps { MishapKind }
 import ../session
-import ./diagnosis_panel { next_step }
+import ./advice { next_step }
 
 fn outcome(check: Check) -> Text {
   match check.mended {
