@@ -69,8 +69,9 @@ fn waiting_finding(chamber: Chamber, controls: Controls) -> Finding {
 // 3. The ice.
 // 4. The lid or the plate.
 fn why_thin(chamber: Chamber, controls: Controls) -> Finding {
-  if blames_field(chamber, controls) { return :strong_field }
-  if blames_felt(chamber, controls) { return felt_finding(chamber, controls) }
+  is_felt_at_fault = blames_felt(chamber, controls)
+  if blames_field(chamber, controls, is_felt_at_fault) { return :strong_field }
+  if is_felt_at_fault { return felt_finding(chamber, controls) }
   if blames_ice(chamber, controls) { return ice_finding(chamber) }
   proof if controls.lid == 50 and controls.plate == -50 {
     widest_settings_have_trails(Outlook(chamber, controls).with_wet_felt().with_gentle_field())
@@ -81,13 +82,12 @@ fn why_thin(chamber: Chamber, controls: Controls) -> Finding {
 
 // A gentler field would give trails, or come close. If it would take a wet felt as well, the field
 // is blamed only when there's ice enough and the felt can't be blamed alone.
-fn blames_field(chamber: Chamber, controls: Controls) -> Bool {
+fn blames_field(chamber: Chamber, controls: Controls, is_felt_at_fault: Bool) -> Bool {
   if controls.volts <= gentle_volts { return false }
   gentle = Outlook(chamber, controls).with_gentle_field()
   if gentle.beam().may_have_trails() { return true }
-  not chamber.is_short_of_ice(controls)
-    and gentle.with_wet_felt().beam().has_trails()
-    and not blames_felt(chamber, controls)
+  if is_felt_at_fault or chamber.is_short_of_ice(controls) { return false }
+  gentle.with_wet_felt().beam().has_trails()
 }
 
 // A wet felt would give trails. Settings that only just give them aren't to blame either, when
