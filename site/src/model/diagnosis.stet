@@ -107,7 +107,7 @@ fn blames_felt(chamber: Chamber, controls: Controls) -> Bool {
 fn blames_ice(chamber: Chamber, controls: Controls) -> Bool {
   if not chamber.is_short_of_ice(controls) { return false }
 
-  // Otherwise the advice would be a colder setting, which would do nothing for this plate.
+  // At these settings the advice would be a colder plate, which would do nothing without ice.
   if not is_set_cold(controls) { return true }
   restored = Outlook(chamber, controls).with_wet_felt().with_enough_ice(controls)
   restored.beam().may_have_trails() or restored.with_gentle_field().beam().has_trails()
@@ -158,7 +158,6 @@ fn fog_to_mend(chamber: Chamber, controls: Controls) -> Beam? {
 // Why waiting would end in fog, if it would.
 fn coming_fog(chamber: Chamber, controls: Controls) -> FogCause? {
   claim if result is none { not is_heading_for_fog(chamber, controls) }
-  claim if result == :lid { controls.lid > 5 }
 
   now = Outlook(chamber, controls)
   ahead = at_wettest(chamber, controls)
@@ -186,6 +185,10 @@ table FogCause | when_foggy: Finding | when_faded: Finding {
 
 // What a fog in this beam is put down to, if there's no spray.
 fn fog_cause(beam: Beam, controls: Controls) -> FogCause {
+  // At the mildest settings only stray ions are blamed, so a blamed lid has room to be turned down.
+  proved require controls.lid > 5 or controls.plate < -5 or beam.blames_ions()
+  claim if result == :lid { controls.lid > 5 }
+
   if beam.blames_ions() { return :ions }
   if is_set_cold(controls) { :plate } else { :lid }
 }
