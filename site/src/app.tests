@@ -1,7 +1,25 @@
 import test_tabs { css, open_blank_tab, open_tab, wait }
-import ./page_helpers { is_heading_in_view, open_paused, open_warm, skip, skip_to_four, text_of }
+import ./page_helpers {
+  console_of, is_heading_in_view, open_paused, open_warm, skip, skip_to_change, skip_to_four,
+  text_of,
+}
 
 with test_tabs
+
+test "the first try in README.md goes as it's shown" {
+  tab = open_paused("/?afternoon=417")
+  expect skip_to_change(tab) == "2:01:43"
+  expect console_of(tab)
+    == "Sensitive | Every particle leaves a trail | The felt is losing alcohol faster than it drips in."
+  expect skip_to_change(tab) == "2:10:30"
+  expect console_of(tab)
+    == "Patchy | The felt is too dry | Turn the alcohol supply up. | Alcohol supply | Turn up"
+  tab.type("Alcohol supply", "8")
+  expect console_of(tab) == "Patchy | The felt is soaking up alcohol | Give it a moment."
+  skip(tab, 5)
+  expect text_of(tab, ".clock") == "2:15:30 pm"
+  expect console_of(tab) == "Sensitive | Every particle leaves a trail"
+}
 
 test "the clock runs at the chosen speed, and not while it's paused" {
   tab = open_tab("/")
